@@ -1,0 +1,67 @@
+// The stored data, and the rules that it follows. Rows are kept in memory, and each change is
+// synced to a log on disk before its response is sent.
+import server/saved_state { Tx }
+import server/store
+import ./card { PostId, PostText, Topic }
+
+pub const max_posts_per_member = 10_000
+
+pub data Post {
+  author_id: Text,
+  author_name: Text,
+  topic: Topic,
+  posted_at: Moment,
+  text: PostText,
+}
+
+pub data PostIndexes { author: store.Index<Text> }
+
+pub PostIndexes is store.Indexes<PostId, Post> {
+  fn add_keys(edit self, _id: PostId, post: Post) { @author.add(post.author_id) }
+}
+
+pub type State {
+  pub posts: store.Table<PostId, Post, store.InMemory, PostIndexes> = store.Table(),
+
+  // Posts are numbered in turn, since a random id would cost a reader 30 more bytes for each.
+  pub last_post_id: PostId = 0,
+}
+
+pub State is store.Tables
+
+pub const database = saved_state.Database<State>.new()
+
+pub State is saved_state.Stored {
+  keeps_members = true
+
+  // This runs after every change, whichever route or job made it. If a rule is broken, nothing is
+  // saved.
+  fn rules(before: State, after: State, edit tx: Tx) {
+    // A new table won't compile until it's listed here. Give it a rule, or write `name: _`.
+    State { posts, last_post_id } = after
+
+    // Patches rely on the next two rules, since they never resend a post that a phone holds.
+    ids_are_new = last_post_id >= before.last_post_id
+      and posts.all_changes(before.posts, (id, old_post, _) => {
+        old_post is not none or before.last_post_id < id <= last_post_id
+      })
+
+    tx.guard_rule("a post's id is never used again", ids_are_new)
+
+    never_edited = posts.all_changes(before.posts, (_, old_post, new_post) => {
+      old_post is none or new_post is none
+    })
+
+    tx.guard_rule("a post is never edited", never_edited)
+
+    true_author = posts.all_new_values(before.posts, post => post.author_id, id => id == tx.user_id)
+    tx.guard_rule("a post's author is the member who wrote it", true_author)
+
+    within_quota = posts.all_new_values(
+      before.posts,
+      post => post.author_id,
+      id => posts.count_by(it => it.author, id) <= max_posts_per_member,
+    )
+    tx.guard_rule("a member's posts are limited", within_quota, message: "You have too many posts.")
+  }
+}

@@ -1,0 +1,47 @@
+// These tests break each rule in `State.rules` on purpose. The routes never do, so nothing else
+// would notice if a rule were weakened or removed.
+
+// Returns whether the rules let `user_id` make this edit, starting from a State in which Ada has
+// post 2, and post 1 has been removed.
+fn is_allowed(user_id: Str, make_edit: fn(edit State)) -> Bool {
+  var before = State { last_post_id: 1 }
+  add_post(edit before, "ada")
+  var after = copy before, tx = saved_state.fake_tx(user_id, Moment.epoch())
+  make_edit(edit after)
+  saved_state.run_rules(before, after, edit tx)
+  tx.broken_rule is none
+}
+
+fn post_by(author: Str) -> Post {
+  Post {
+    author_id: author,
+    author_name: author,
+    topic: "news",
+    posted_at: Moment.epoch(),
+    text: "hi",
+  }
+}
+
+fn add_post(edit state: State, author: Str) {
+  state.last_post_id += 1
+  state.posts.insert(state.last_post_id, post_by(author))
+}
+
+test "a post's id is never used again" {
+  expect is_allowed("ada", state => add_post(edit state, "ada"))
+  expect not is_allowed("ada", state => state.posts.insert(each(1, 3), post_by("ada")))
+  expect not is_allowed("ada", state => { state.last_post_id = 1 })
+}
+
+test "a post is never edited" {
+  expect not is_allowed("ada", state => state.posts.put(2, Post { ..post_by("ada"), text: "bye" }))
+}
+
+test "a post's author is the member who wrote it" {
+  expect not is_allowed("bayo", state => add_post(edit state, "ada"))
+}
+
+test "a member has at most 10,000 posts" {
+  expect is_allowed("ada", state => for _ in 1..10_000 { add_post(edit state, "ada") })
+  expect not is_allowed("ada", state => for _ in 1..10_001 { add_post(edit state, "ada") })
+}
