@@ -12,3 +12,14 @@ pub type Topic = Text where is_slug(it), "must be 1 to 32 lower-case letters, di
 pub fn is_slug(text: Str) -> Bool {
   1 <= text.size <= 32 and text.bytes.all(byte => byte is 'a'..='z' | '0'..='9' | '-')
 }
+
+pub data Card { id: PostId, reactions: Size, author: Text, topic: Text, time: Int, text: Text }
+
+// What the service remembers of a Card that it sent. The rest of a post never changes.
+pub data Seen { id: PostId, reactions: Size }
+
+pub fn Card.seen(self) -> Seen { Seen { id: @id, reactions: @reactions } }
+
+pub fn has_no_repeats(ids: [PostId]) -> Bool {
+  every i in 0..ids.size { every j in 0..i { ids[i] != ids[j] } }
+}

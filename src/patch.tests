@@ -1,0 +1,81 @@
+import random
+import ./samples { card_for, cards_for, feed_of, Sample }
+
+fn steps_for(before: [Card], after: [Card]) -> List<Step> {
+  steps_between(before.map(card => card.seen()), after, max(before.size, after.size))
+}
+
+fn steps_for_ids(before: [Int], after: [Int]) -> List<Step> {
+  steps_for(cards_for(before), cards_for(after))
+}
+
+expect steps_for_ids([], []) == []
+expect steps_for_ids([1, 2, 3], [1, 2, 3]) == []
+expect steps_for_ids([1, 2, 3], [1, 3]) == [:remove(1)]
+expect steps_for_ids([1, 2, 3, 4], [2, 3, 4, 1]) == [:move(0, 3)]
+expect steps_for_ids([1, 2, 3, 4], [4, 1, 2, 3]) == [:move(3, 0)]
+expect steps_for([card_for(1)], [card_for(1, reactions: 7)]) == [:recount(0, 7)]
+
+// A full phone makes room first.
+expect steps_for_ids([3, 2, 1], [4, 3, 2]) == [:remove(2), :insert(0, card_for(4))]
+
+// The length of the longest common subsequence, by the textbook's table.
+fn most_in_order(before: [Card], after: [Card]) -> Int {
+  var row = List.filled(after.size + 1, 0)
+  for old_card in before {
+    var next: List<Int> = [0]
+    for i, new_card in after {
+      next.push(if old_card.id == new_card.id { row[i] + 1 } else { max(row[i + 1], next[i]) })
+    }
+
+    row = next
+  }
+
+  row[after.size]
+}
+
+fn check_patch(before: [Card], after: [Card]) {
+  var phone = copy before, moves = 0
+  for step in steps_for(before, after) {
+    match step {
+      :remove(at) => {
+        removed = phone.remove(at)
+        expect not after.any(card => card.id == removed.id)
+      }
+      :recount(at, reactions) => {
+        expect phone[at].reactions != reactions
+        phone[at].reactions = reactions
+      }
+      :move(from, to) => {
+        moved = phone.remove(from)
+        phone.insert(to, moved)
+        moves += 1
+      }
+      :insert(at, card) => {
+        expect not before.any(held => held.id == card.id)
+        phone.insert(at, card)
+      }
+    }
+
+    expect phone.size <= max(before.size, after.size)
+  }
+
+  expect phone == after
+  kept = before.count(held => after.any(card => card.id == held.id))
+  expect moves == kept - most_in_order(before, after)
+}
+
+test "a patch gives the feed, within the limit, with no step to spare" (
+  before: [Sample],
+  after: [Sample],
+) {
+  check_patch(feed_of(before), feed_of(after))
+}
+
+test "so does one between long, shuffled lists" {
+  var rng = random.new(each(1, 2, 3)), ids = List.filled_by(260, i => Int(i))
+  rng.shuffle(edit ids)
+  before = cards_for(ids[..200])
+  rng.shuffle(edit ids)
+  check_patch(before, cards_for(ids[..200]))
+}
