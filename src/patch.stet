@@ -2,24 +2,96 @@
 //
 // A post's "rank" here is its position in the feed.
 import ./card { Card, has_no_repeats, Seen }
-import ./longest_run { longest_run }
-import ./step { Step }
+import ./longest_run { is_run, longest_run }
+import ./step { after_step, replay, replay_joined, replay_with_more_room, Step, with_inserted }
+
+part proofs/patch
+
+// `phone` is a list of posts that the service remembers as `held`. Since posts aren't edited, one
+// that's still in the feed differs from it only in its count.
+pub spec fn is_remembered_as(phone: [Card], held: [Seen], feed: [Card]) -> Bool {
+  phone.size == held.size and every i in 0..held.size {
+    phone[i].id == held[i].id and phone[i].reactions == held[i].reactions and every card in feed {
+      if card.id == held[i].id { card == Card { ..phone[i], reactions: card.reactions } }
+    }
+  }
+}
+
+// The ranks of the held posts that are still in the feed, in the order that the phone has them.
+pub spec fn ranks_kept(held: [Seen], feed: [Card]) -> [Size] {
+  held.filter_map(seen => Size.of(try feed.find_where(card => card.id == seen.id)))
+}
 
 // Every removal comes before any insert, which is what keeps the phone within `limit`.
 pub fn steps_between(held: [Seen], feed: [Card], limit: Size) -> List<Step> {
   require held.size <= limit, feed.size <= limit
   require has_no_repeats(held.map(seen => seen.id)), has_no_repeats(feed.map(card => card.id))
 
-  var steps = List<Step>()
-  ranks = remove_and_recount(held, feed, edit steps)
-  move_and_insert(ranks, feed, edit steps)
-  steps
+  // The phone ends with exactly the feed, and is never over its limit on the way.
+  claim every phone: [Card] {
+    if is_remembered_as(phone, held, feed) { replay(phone, result, limit) == some(feed) }
+  }
+
+  // Only an insert has text, and it's never of a post that the phone has.
+  claim every step in result {
+    if step is :insert(_, card) {
+      every seen in held { seen.id != card.id }
+    }
+  }
+
+  // However many of the kept posts are already in order, at least that many aren't moved.
+  claim every run: [Size] {
+    if is_run(ranks_kept(held, feed), run) {
+      result.count(step => step is :move(_, _)) <= ranks_kept(held, feed).size - run.size
+    }
+  }
+
+  prove every i in 0..held.size { held.map(seen => seen.id)[i] == held[i].id }
+  prove every i in 0..feed.size { feed.map(card => card.id)[i] == feed[i].id }
+  (first, ranks) = remove_and_recount(held, feed)
+  second = move_and_insert(ranks, feed)
+  prove every phone: [Card] {
+    if is_remembered_as(phone, held, feed) { replay(phone, first + second, limit) == some(feed) }
+  } by {
+    replay_with_more_room(phone, first, held.size, limit)
+    replay_with_more_room(cards_at(ranks, feed), second, feed.size, limit)
+    replay_joined(phone, first, cards_at(ranks, feed), second, limit)
+  }
+
+  first + second
 }
 
-// Returns the ranks of the posts that are left, in the order that the phone has them.
-fn remove_and_recount(held: [Seen], feed: [Card], edit steps: List<Step>) -> List<Size> {
-  var ranks = List<Size>()
-  for seen in held {
+// Returns the steps, and the ranks of the posts that they leave.
+fn remove_and_recount(held: [Seen], feed: [Card]) -> (List<Step>, List<Size>) {
+  proved require held.all_distinct(seen => seen.id), feed.all_distinct(card => card.id)
+  claim result.1 == ranks_kept(held, feed) and are_ranks(result.1, feed.size)
+  claim every rank in 0..feed.size {
+    result.1.has(rank) == held.any(seen => seen.id == feed[rank].id)
+  }
+
+  claim every step in result.0 { step is :remove(_) | :recount(_, _) }
+  claim every phone: [Card] {
+    if is_remembered_as(phone, held, feed) {
+      replay(phone, result.0, held.size) == some(cards_at(result.1, feed))
+    }
+  }
+
+  var steps = List<Step>(), ranks = List<Size>()
+  for at, seen in held {
+    invariant ranks == ranks_kept(held[..at], feed)
+      and are_ranks(ranks, feed.size)
+      and ranks.size <= at
+    invariant every rank in 0..feed.size {
+      ranks.has(rank) == any i in 0..at { held[i].id == feed[rank].id }
+    }
+
+    invariant every step in steps { step is :remove(_) | :recount(_, _) }
+    invariant every phone: [Card] {
+      if is_remembered_as(phone, held, feed) {
+        replay(phone, steps, held.size) == some(cards_at(ranks, feed) + phone[at..])
+      }
+    }
+
     match feed.find_where(card => card.id == seen.id) {
       none => steps.push(:remove(ranks.size))
       some(rank) => {
@@ -30,23 +102,76 @@ fn remove_and_recount(held: [Seen], feed: [Card], edit steps: List<Step>) -> Lis
     }
   }
 
-  ranks
+  (steps, ranks)
 }
 
 // Leaves a longest run alone. Going down the feed, it puts each other post just below the one that
 // ranks above it.
-fn move_and_insert(ranks: [Size], feed: [Card], edit steps: List<Step>) {
-  var shown = copy ranks, settled = longest_run(ranks).map(at => ranks[at])
-  for rank, card in feed {
+fn move_and_insert(ranks: [Size], feed: [Card]) -> List<Step> {
+  proved require are_ranks(ranks, feed.size)
+  claim replay(cards_at(ranks, feed), result, feed.size) == some(feed)
+  claim inserts_only_others(result, ranks, feed)
+  claim every run: [Size] {
+    if is_run(ranks, run) {
+      result.count(step => step is :move(_, _)) <= ranks.size - run.size
+    }
+  }
+
+  unmoved = longest_run(ranks)
+  var steps = List<Step>(), shown = copy ranks, settled = unmoved.map(at => ranks[at])
+  proof pigeonhole_in_range(ranks, rank => rank, 0, feed.size)
+  proof run_is_settled(ranks, unmoved, settled, feed.size)
+  for rank in 0..feed.size {
+    invariant is_settled(shown, settled, feed.size)
+      and every above in 0..rank { settled.has(above) }
+    invariant every kept in ranks { shown.has(kept) }
+    invariant replay(cards_at(ranks, feed), steps, feed.size) == some(cards_at(shown, feed))
+    invariant inserts_only_others(steps, ranks, feed)
+    invariant steps.count(step => step is :move(_, _)) + shown.size - ranks.size
+      == settled.size - unmoved.size
+
     if settled.has(rank) { continue }
 
-    from = shown.find(rank)
-    if from is some(at) { _ = shown.remove(at) }
-    to = place_for(shown, rank)
-    shown.insert(to, rank)
+    step = settle(edit shown, rank, feed, proof_only(settled))
+    steps.push(step)
     settled.push(rank)
-    steps.push(if from is some(at) { :move(at, to) } else { :insert(to, card) })
   }
+
+  proof all_settled(shown, settled, feed.size)
+  prove cards_at(shown, feed) == feed
+  steps
+}
+
+// Puts one post just below the one that ranks above it, and returns the step that does so.
+fn settle(
+  edit shown: List<Size>,
+  rank: Size,
+  feed: [Card],
+  settled: ProofOnly<List<Size>>,
+) -> Step {
+  proved require rank < feed.size and is_settled(shown, settled, feed.size)
+  proved require not settled.has(rank) and (rank == 0 or settled.has(rank - 1))
+  claim is_settled(shown, settled + [rank], feed.size) and shown.size <= feed.size
+  claim every kept in old shown { shown.has(kept) }
+  claim after_step(cards_at(old shown, feed), result) == some(cards_at(shown, feed))
+  claim match result {
+    :move(_, _) => shown.size == (old shown).size
+    :insert(_, card) =>
+      shown.size == (old shown).size + 1 and card == feed[rank] and not (old shown).has(rank)
+    else => false
+  }
+
+  from = shown.find(rank)
+  if from is some(at) {
+    proof lifted(shown, settled, at, feed.size)
+    shown.remove(at)
+  }
+
+  to = place_for(shown, rank)
+  proof placed(shown, settled, to, rank, feed.size)
+  shown.insert(to, rank)
+  proof pigeonhole_in_range(shown, each => each, 0, feed.size)
+  if from is some(at) { :move(at, to) } else { :insert(to, feed[rank]) }
 }
 
 fn place_for(shown: [Size], rank: Size) -> Size {

@@ -7,3 +7,46 @@ pub type Step =
   | recount(at: Size, reactions: Size)
   | move(from: Size, to: Size)  // `to` is where the post ends up.
   | insert(at: Size, card: Card)
+
+// What a phone holds after one step, or none if the step names a position that isn't there.
+pub spec fn after_step(cards: [Card], step: Step) -> [Card]? {
+  match step {
+    :remove(at) if at < cards.size => cards.without(at)
+    :recount(at, reactions) if at < cards.size => cards.with_item_at(at, Card { ..cards[at], reactions })
+    :move(from, to) if from < cards.size and to < cards.size => with_inserted(cards.without(from), to, cards[from])
+    :insert(at, card) if at <= cards.size => with_inserted(cards, at, card)
+    else => none
+  }
+}
+
+pub spec fn with_inserted<T: Exact>(items: [T], at: Int, item: T) -> [T] {
+  require 0 <= at <= items.size
+
+  items[..at] + [item] + items[at..]
+}
+
+// What a phone holds after all of the steps. It's none if a step can't be applied, or if the phone
+// holds more than `limit` posts at any point on the way.
+pub spec fn replay(cards: [Card], steps: [Step], limit: Int) -> [Card]? {
+  last = steps.last() else return if cards.size <= limit { cards } else { none }
+  before = try replay(cards, steps[..steps.size - 1], limit)
+  after = try after_step(before, last)
+  if after.size <= limit { after } else { none }
+}
+
+pub proof fn replay_with_more_room(cards: [Card], steps: [Step], limit: Int, larger: Int) {
+  require limit <= larger, replay(cards, steps, limit) is not none
+  claim replay(cards, steps, larger) == replay(cards, steps, limit)
+
+  if steps.size > 0 { replay_with_more_room(cards, steps[..steps.size - 1], limit, larger) }
+}
+
+pub proof fn replay_joined(cards: [Card], first: [Step], between: [Card], second: [Step], limit: Int) {
+  require replay(cards, first, limit) == some(between)
+  claim replay(cards, first + second, limit) == replay(between, second, limit)
+
+  if second.size > 0 {
+    replay_joined(cards, first, between, second[..second.size - 1], limit)
+    prove (first + second)[..first.size + second.size - 1] == first + second[..second.size - 1]
+  }
+}
