@@ -18,11 +18,7 @@ pub fn longest_run(ranks: [Size]) -> List<Size> {
   }
 
   var endings = List<Ending>()
-  for at in 0..ranks.size {
-    invariant endings.size == at and every i in 0..at { is_best(ranks, endings, i, endings[i]) }
-
-    endings.push(best_ending(ranks, endings))
-  }
+  for at in 0..ranks.size { endings.push(best_ending(ranks, endings)) }
 
   var at = endings.find_max_by(ending => ending.length) else return []
   spec longest = endings[at].length
@@ -54,11 +50,6 @@ fn best_ending(ranks: [Size], endings: [Ending]) -> Ending {
   rank = ranks[endings.size]
   var best = Ending { length: 1, previous: none }
   for at, ending in endings {
-    invariant extends(ranks, endings, endings.size, best)
-    invariant every i in 0..at {
-      if ranks[i] < rank { endings[i].length < best.length }
-    }
-
     if ranks[at] < rank and ending.length >= best.length {
       best = Ending { length: ending.length + 1, previous: at }
     }

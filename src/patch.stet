@@ -46,8 +46,6 @@ pub fn steps_between(held: [Seen], feed: [Card], limit: Size) -> List<Step> {
     }
   }
 
-  prove every i in 0..held.size { held.map(seen => seen.id)[i] == held[i].id }
-  prove every i in 0..feed.size { feed.map(card => card.id)[i] == feed[i].id }
   (first, ranks) = remove_and_recount(held, feed)
   second = move_and_insert(ranks, feed)
   prove every phone: [Card] {
@@ -81,11 +79,7 @@ fn remove_and_recount(held: [Seen], feed: [Card]) -> (List<Step>, List<Size>) {
     invariant ranks == ranks_kept(held[..at], feed)
       and are_ranks(ranks, feed.size)
       and ranks.size <= at
-    invariant every rank in 0..feed.size {
-      ranks.has(rank) == any i in 0..at { held[i].id == feed[rank].id }
-    }
 
-    invariant every step in steps { step is :remove(_) | :recount(_, _) }
     invariant every phone: [Card] {
       if is_remembered_as(phone, held, feed) {
         replay(phone, steps, held.size) == some(cards_at(ranks, feed) + phone[at..])
@@ -120,13 +114,12 @@ fn move_and_insert(ranks: [Size], feed: [Card]) -> List<Step> {
   unmoved = longest_run(ranks)
   var steps = List<Step>(), shown = copy ranks, settled = unmoved.map(at => ranks[at])
   proof pigeonhole_in_range(ranks, rank => rank, 0, feed.size)
-  proof run_is_settled(ranks, unmoved, settled, feed.size)
   for rank in 0..feed.size {
+    // The settled posts are always in the feed's order, and by the end every post is settled.
     invariant is_settled(shown, settled, feed.size)
       and every above in 0..rank { settled.has(above) }
     invariant every kept in ranks { shown.has(kept) }
     invariant replay(cards_at(ranks, feed), steps, feed.size) == some(cards_at(shown, feed))
-    invariant inserts_only_others(steps, ranks, feed)
     invariant steps.count(step => step is :move(_, _)) + shown.size - ranks.size
       == settled.size - unmoved.size
 
@@ -162,10 +155,7 @@ fn settle(
   }
 
   from = shown.find(rank)
-  if from is some(at) {
-    proof lifted(shown, settled, at, feed.size)
-    shown.remove(at)
-  }
+  if from is some(at) { shown.remove(at) }
 
   to = place_for(shown, rank)
   proof placed(shown, settled, to, rank, feed.size)

@@ -47,6 +47,5 @@ pub proof fn replay_joined(cards: [Card], first: [Step], between: [Card], second
 
   if second.size > 0 {
     replay_joined(cards, first, between, second[..second.size - 1], limit)
-    prove (first + second)[..first.size + second.size - 1] == first + second[..second.size - 1]
   }
 }

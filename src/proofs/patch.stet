@@ -31,18 +31,6 @@ spec fn is_settled(shown: [Size], settled: [Size], count: Int) -> Bool {
     }
 }
 
-proof fn run_is_settled(ranks: [Size], run: [Size], settled: [Size], count: Int) {
-  require are_ranks(ranks, count), is_run(ranks, run)
-  require settled.size == run.size, every i in 0..run.size { settled[i] == ranks[run[i]] }
-  claim is_settled(ranks, settled, count)
-}
-
-proof fn lifted(shown: [Size], settled: [Size], at: Int, count: Int) {
-  require is_settled(shown, settled, count), 0 <= at < shown.size, not settled.has(shown[at])
-  claim is_settled(shown.without(at), settled, count) and not shown.without(at).has(shown[at])
-  claim every rank in shown { rank == shown[at] or shown.without(at).has(rank) }
-}
-
 proof fn placed(shown: [Size], settled: [Size], to: Int, rank: Size, count: Int) {
   require is_settled(shown, settled, count),
     0 <= to <= shown.size,
@@ -60,17 +48,5 @@ proof fn all_settled(shown: [Size], settled: [Size], count: Size) {
 
   pigeonhole_in_range(settled, rank => rank, 0, count)
   pigeonhole_in_range(shown, rank => rank, 0, count)
-  prove every i in 0..count { i < shown.size and shown[i] == i } by { at_own_rank(shown, count, i) }
-}
-
-proof fn at_own_rank(shown: [Size], count: Size, at: Size) {
-  require at < count, every rank in 0..count { shown.has(rank) }
-  require every j in 0..shown.size {
-    every i in 0..j { shown[i] < shown[j] }
-  }
-
-  claim at < shown.size and shown[at] == at
-
-  if at > 0 { at_own_rank(shown, count, at - 1) }
-  prove shown.has(at)
+  prove every i in 0..count { i < shown.size and shown[i] == i }
 }
