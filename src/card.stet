@@ -21,5 +21,7 @@ pub data Seen { id: PostId, reactions: Size }
 pub fn Card.seen(self) -> Seen { Seen { id: @id, reactions: @reactions } }
 
 pub fn has_no_repeats(ids: [PostId]) -> Bool {
-  every i in 0..ids.size { every j in 0..i { ids[i] != ids[j] } }
+  every i in 0..ids.size {
+    every j in 0..i { ids[i] != ids[j] }
+  }
 }

@@ -8,13 +8,20 @@ import server/auth
 import server/config
 import server/http
 import server/members
+import server/private_rows
 import server/saved_state
+import ./access
 import ./accounts
+import ./devices
 import ./posts
 import ./state { database }
 
+// A private row can only be read for its owner. That takes this claim and those in access.stet.
+claim never uses private_rows.read_as except [access.viewer_for, access.writer_for]
+
 fn add_routes(edit router: http.Router<Text>) {
   accounts.add_routes(edit router)
+  devices.add_routes(edit router)
   posts.add_routes(edit router)
   router.health("/healthz", () => true)
 }

@@ -62,10 +62,39 @@ test "a member can post 120 times an hour" with scenarios {
   })
 }
 
+fn register(owner: TestClient, name: Str, limit: Int) -> Reply {
+  owner.put("/devices/{name}", json.object().put("limit", limit).finish())
+}
+
+test "a member registers, changes and forgets their own devices" with scenarios {
+  with_server(() => {
+    (ada, bayo) = (sign_up("ada"), sign_up("bayo"))
+    for limit in [1, 200] { expect register(ada, "itel", limit).status() == 204 }
+    for limit in [0, 201] { expect register(ada, "itel", limit).status() == 400 }
+    expect bayo.delete("/devices/itel").status() == 404
+    expect register(bayo, "itel", 5).status() == 204
+    expect ada.get("/devices").body == `{"devices":[{"name":"itel","limit":200}]}`
+
+    expect ada.delete("/devices/itel").status() == 204
+    expect ada.get("/devices").int_at("devices.size") == 0
+    expect bayo.get("/devices").int_at("devices.0.limit") == 5
+  })
+}
+
+test "a member has at most 20 devices" with scenarios {
+  with_server(() => {
+    ada = sign_up("ada")
+    for i in 0..20 { expect register(ada, "phone-{i}", 30).status() == 204 }
+    expect register(ada, "spare", 30).status() == 409
+    expect register(ada, "phone-0", 40).status() == 204
+  })
+}
+
 // The next two tests find each route by themselves, starting from the requests that are sent here.
 fn set_up_customer(name: Str) -> Customer {
   (owner, spare) = (sign_up(name), log_in(name))
   _ = post(owner, "{name} says hello")
+  _ = register(owner, "{name}-phone", 2)
   Customer { people: [owner], leavers: [(spare, spare.new_request("POST", "/logout", ""))] }
 }
 

@@ -16,7 +16,9 @@ pub fn cards_for(ids: [Int]) -> List<Card> { ids.map(id => card_for(id)) }
 pub fn feed_of(samples: [Sample]) -> List<Card> {
   var feed = List<Card>()
   for sample in samples {
-    if not feed.any(card => card.id == sample.id) { feed.push(card_for(sample.id, sample.reactions)) }
+    if not feed.any(card => card.id == sample.id) {
+      feed.push(card_for(sample.id, sample.reactions))
+    }
   }
 
   feed

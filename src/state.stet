@@ -1,10 +1,13 @@
 // The stored data, and the rules that it follows. Rows are kept in memory, and each change is
 // synced to a log on disk before its response is sent.
+import server/private_rows { Private }
 import server/saved_state { Tx }
 import server/store
 import ./card { PostId, PostText, Topic }
+import ./device { Device }
 
 pub const max_posts_per_member = 10_000
+pub const max_devices_per_member = 20
 
 pub data Post {
   author_id: Text,
@@ -25,6 +28,9 @@ pub type State {
 
   // Posts are numbered in turn, since a random id would cost a reader 30 more bytes for each.
   pub last_post_id: PostId = 0,
+
+  // By member and name.
+  pub devices: store.Table<(Text, Text), Private<Device>> = store.Table(),
 }
 
 pub State is store.Tables
@@ -38,7 +44,7 @@ pub State is saved_state.Stored {
   // saved.
   fn rules(before: State, after: State, edit tx: Tx) {
     // A new table won't compile until it's listed here. Give it a rule, or write `name: _`.
-    State { posts, last_post_id } = after
+    State { posts, last_post_id, devices } = after
 
     // Patches rely on the next two rules, since they never resend a post that a phone holds.
     ids_are_new = last_post_id >= before.last_post_id
@@ -63,5 +69,17 @@ pub State is saved_state.Stored {
       id => posts.count_by(it => it.author, id) <= max_posts_per_member,
     )
     tx.guard_rule("a member's posts are limited", within_quota, message: "You have too many posts.")
+
+    only_own_devices = devices.all_changes(before.devices, ((member, _), _, new_row) => {
+      member == tx.user_id and (new_row?.owner else member) == member
+    })
+
+    tx.guard_rule("a member can change only their own devices", only_own_devices)
+
+    tx.guard_rule(
+      "a member's devices are limited",
+      devices.count_under(tx.user_id) <= max_devices_per_member,
+      message: "You have too many devices.",
+    )
   }
 }

@@ -45,3 +45,9 @@ test "a member has at most 10,000 posts" {
   expect is_allowed("ada", state => for _ in 1..10_000 { add_post(edit state, "ada") })
   expect not is_allowed("ada", state => for _ in 1..10_001 { add_post(edit state, "ada") })
 }
+
+test "a member can change only their own devices" {
+  phone = Private("ada", Device(30))
+  expect is_allowed("ada", state => state.devices.put(("ada", "itel"), phone))
+  expect not is_allowed("bayo", state => state.devices.put((each("ada", "bayo"), "itel"), phone))
+}

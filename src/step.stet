@@ -3,7 +3,7 @@ import ./card { Card }
 
 // A position counts from 0, in the list as the earlier steps have left it.
 pub type Step =
-  remove(at: Size)
+  | remove(at: Size)
   | recount(at: Size, reactions: Size)
   | move(from: Size, to: Size)  // `to` is where the post ends up.
   | insert(at: Size, card: Card)
@@ -12,8 +12,10 @@ pub type Step =
 pub spec fn after_step(cards: [Card], step: Step) -> [Card]? {
   match step {
     :remove(at) if at < cards.size => cards.without(at)
-    :recount(at, reactions) if at < cards.size => cards.with_item_at(at, Card { ..cards[at], reactions })
-    :move(from, to) if from < cards.size and to < cards.size => with_inserted(cards.without(from), to, cards[from])
+    :recount(at, reactions) if at < cards.size =>
+      cards.with_item_at(at, Card { ..cards[at], reactions })
+    :move(from, to) if from < cards.size and to < cards.size =>
+      with_inserted(cards.without(from), to, cards[from])
     :insert(at, card) if at <= cards.size => with_inserted(cards, at, card)
     else => none
   }
@@ -38,10 +40,18 @@ pub proof fn replay_with_more_room(cards: [Card], steps: [Step], limit: Int, lar
   require limit <= larger, replay(cards, steps, limit) is not none
   claim replay(cards, steps, larger) == replay(cards, steps, limit)
 
-  if steps.size > 0 { replay_with_more_room(cards, steps[..steps.size - 1], limit, larger) }
+  if steps.size > 0 {
+    replay_with_more_room(cards, steps[..steps.size - 1], limit, larger)
+  }
 }
 
-pub proof fn replay_joined(cards: [Card], first: [Step], between: [Card], second: [Step], limit: Int) {
+pub proof fn replay_joined(
+  cards: [Card],
+  first: [Step],
+  between: [Card],
+  second: [Step],
+  limit: Int,
+) {
   require replay(cards, first, limit) == some(between)
   claim replay(cards, first + second, limit) == replay(between, second, limit)
 

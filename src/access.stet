@@ -1,0 +1,40 @@
+// Who may do what. Handlers look inside private rows only through these functions.
+import server/http
+import server/private_rows { Private, Reader }
+import server/saved_state { Tx }
+import ./device { Device }
+import ./state { State }
+
+// Who is asking. The field is private, so that handlers can't read a row themselves.
+pub check Viewer { reader: Reader }
+
+pub fn viewer_for(caller: http.SignedIn<Text>) -> Viewer {
+  claim result.reader.owner == caller.id
+
+  Viewer { reader: private_rows.read_as(caller.id) }
+}
+
+// Who a change is for, which a handler can't set.
+pub fn writer_for(tx: Tx) -> Viewer {
+  claim result.reader.owner == tx.user_id
+
+  Viewer { reader: private_rows.read_as(tx.user_id) }
+}
+
+pub fn Viewer.id(self) -> Str { @reader.owner }
+
+// Returns none if the row is someone else's.
+pub fn read_device(viewer: Viewer, stored: Private<Device>) -> Device? {
+  claim if result is not none { stored.owner == viewer.reader.owner }
+
+  stored.read(viewer.reader)
+}
+
+// Each member names their own devices, so one name can't lead to someone else's.
+pub fn device(state: State, viewer: Viewer, name: Str) -> Device? {
+  read_device(viewer, try state.devices.get((viewer.id(), name)))
+}
+
+pub fn save_device(edit state: State, viewer: Viewer, name: Str, take changed: Device) {
+  state.devices.put((viewer.id(), name), Private(viewer.id(), changed))
+}

@@ -1,0 +1,50 @@
+// The routes for registering phones.
+import error
+import json { Json }
+import server/http { Request, Response, SignedIn }
+import server/verbs { Verbs }
+import ./access
+import ./device { Device, DeviceName, Limit }
+import ./state { database }
+
+pub fn add_routes(edit router: http.Router<Text>) {
+  router.read("GET /devices", list)
+  router.write("PUT /devices/:name", register)
+  router.write("DELETE /devices/:name", forget)
+}
+
+data Listed is Json { name: Text, limit: Int }
+data Devices is Json { devices: List<Listed> }
+
+fn list(caller: SignedIn<Text>, request: Request) -> Devices {
+  database.read(request, state => {
+    viewer = access.viewer_for(caller)
+    devices = state.devices.all().under(viewer.id()).to_list().filter_map((((_, name), stored)) => {
+      Listed { name, limit: (try access.read_device(viewer, stored)).limit }
+    })
+
+    Devices { devices }
+  })
+}
+
+data Capacity is Json { limit: Limit }
+
+// Adds a device, or changes its limit.
+fn register(caller: SignedIn<Text>, request: Request, name: DeviceName, new: Capacity) -> Response {
+  database.write(request, caller, (state, tx) => {
+    viewer = access.writer_for(tx)
+    var device = access.device(state, viewer, name) else Device(new.limit)
+    device.set_limit(new.limit)
+    access.save_device(edit state, viewer, name, device)
+    http.empty(204)
+  })
+}
+
+fn forget(caller: SignedIn<Text>, request: Request, name: DeviceName) -> Response {
+  database.write(request, caller, (state, tx) => {
+    viewer = access.writer_for(tx)
+    _ = error.found(access.device(state, viewer, name))
+    state.devices.remove((viewer.id(), name))
+    http.empty(204)
+  })
+}
