@@ -1,15 +1,56 @@
-// What the service knows about one phone.
+// What the service knows about one phone: its limit, and the lists that it may be holding.
 import server/store
-import ./card { is_slug }
+import ./card { is_slug, Seen }
 
 pub type DeviceName = Text where is_slug(it)
 
 // How many posts a phone can hold.
 pub type Limit = Int where 1 <= it <= 200
 
-pub type Device { pub readonly limit: Limit }
+const max_versions = 8
+
+pub type Device {
+  pub readonly limit: Limit,
+  pub readonly versions: Map<Text, List<Seen>> = Map(),  // by name, oldest first
+}
+  // A patch never starts from a list that's already too long for the phone.
+  claim every _, posts in @versions { posts.size <= @limit }
+
 pub Device is store.Row
 
 pub fn Device.new(limit: Limit) -> Device { Device { limit } }
 
-pub fn Device.set_limit(edit self, limit: Limit) { @limit = limit }
+// Forgets the versions that no longer fit, so a phone that names one gets a whole list.
+pub fn Device.set_limit(edit self, limit: Limit) {
+  claim @limit == limit
+
+  @versions.retain((_, posts) => posts.size <= limit)
+  @limit = limit
+}
+
+// Returns the name of the version that has `posts`, which is `new_name` unless there's one already.
+//
+// `in_use` is the version that the phone says it holds. That one is never dropped to make room, so
+// the phone can still be sent a patch however many replies are lost.
+pub fn Device.remember(edit self, take posts: List<Seen>, new_name: Str, in_use: Str) -> Text {
+  require posts.size <= @limit, not @versions.has(new_name)
+  claim @versions.get(result) == some(old posts) and @limit == old @limit
+  claim if (old @versions).has(in_use) { @versions.has(in_use) }
+
+  // A name never comes to mean another list.
+  claim every name, listed in @versions {
+    name == new_name or (old @versions).get(name) == some(listed)
+  }
+
+  for name, listed in @versions {
+    if listed == posts { return name }
+  }
+
+  if @versions.size >= max_versions {
+    oldest = @versions.keys().first_where(name => name != in_use) else panic("there are several")
+    @versions.retain((name, _) => name != oldest)
+  }
+
+  @versions[new_name] = posts
+  new_name
+}
