@@ -1,4 +1,5 @@
 // The steps that a patch is made of.
+import json { Json }
 import ./card { Card }
 
 // A position counts from 0, in the list as the earlier steps have left it.
@@ -7,6 +8,8 @@ pub type Step =
   | recount(at: Size, reactions: Size)
   | move(from: Size, to: Size)  // `to` is where the post ends up.
   | insert(at: Size, card: Card)
+
+pub Step is Json { remove as "r"; recount as "c"; move as "m"; insert as "i" }
 
 // What a phone holds after one step, or none if the step names a position that isn't there.
 pub spec fn after_step(cards: [Card], step: Step) -> [Card]? {

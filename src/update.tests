@@ -1,0 +1,15 @@
+// Phones in the field read these exact forms.
+import ./samples { card_for, cards_for }
+
+expect whole_json("v1", []) == `{"whole":["v1",[]]}`
+
+expect whole_json("v1", [card_for(7, reactions: 2)])
+  == `{"whole":["v1",[{"i":7,"n":2,"a":"ada","o":"news","w":0,"t":"text of 7."}]]}`
+
+test "a patch has each kind of step, and only the new post's text" {
+  held = cards_for([1, 2, 3, 4]).map(card => card.seen())
+  feed = [card_for(5), card_for(3, reactions: 9), card_for(4), card_for(2)]
+  inserted = `{"i":5,"n":0,"a":"ada","o":"news","w":0,"t":"text of 5."}`
+  expect patch_json("v1", held, "v2", feed, 4)
+    == `{"patch":["v1","v2",[{"r":0},{"c":[1,9]},{"i":[0,` + inserted + `]},{"m":[1,3]}]]}`
+}
