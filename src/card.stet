@@ -17,7 +17,14 @@ pub fn is_slug(text: Str) -> Bool {
 pub data Card { id: PostId, reactions: Size, author: Text, topic: Text, time: Int, text: Text }
 
 // Readers pay for every byte, so each name is one letter. `time` is in seconds since 1970.
-pub Card is Json { id as "i"; reactions as "n"; author as "a"; topic as "o"; time as "w"; text as "t" }
+pub Card is Json {
+  id as "i"
+  reactions as "n"
+  author as "a"
+  topic as "o"
+  time as "w"
+  text as "t"
+}
 
 // What the service remembers of a Card that it sent. The rest of a post never changes.
 pub data Seen { id: PostId, reactions: Size }

@@ -15,6 +15,7 @@ import ./accounts
 import ./devices
 import ./posts
 import ./state { database }
+import ./sync
 
 // A private row can only be read for its owner. That takes this claim and those in access.stet.
 claim never uses private_rows.read_as except [access.viewer_for, access.writer_for]
@@ -23,6 +24,7 @@ fn add_routes(edit router: http.Router<Text>) {
   accounts.add_routes(edit router)
   devices.add_routes(edit router)
   posts.add_routes(edit router)
+  sync.add_routes(edit router)
   router.health("/healthz", () => true)
 }
 

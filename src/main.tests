@@ -1,8 +1,10 @@
 // These tests run the real server on a simulated network, disk and clock.
 import json
+import tasks
 import server/access_test { Customer }
 import server/request_search
 import server/scenarios { Reply, TestClient, anonymous, as_user, kill, start, wait }
+import ./phone { Phone }
 
 fn with_server(scenario: fn()) { scenarios.run(main, scenario) }
 
@@ -90,17 +92,128 @@ test "a member has at most 20 devices" with scenarios {
   })
 }
 
+fn post_many(author: TestClient, count: Int) {
+  for i in 0..count { _ = post(author, "Post {i}") }
+}
+
+test "a phone gets a whole list, then nothing, then a patch with only the new text" with scenarios {
+  with_server(() => {
+    ada = sign_up("ada")
+    post_many(ada, 4)
+    var phone = Phone(sign_up("bayo"), limit: 3)
+    expect phone.sync() == :whole and phone.ids() == [4, 3, 2]
+    expect phone.sync() == :nothing
+
+    text = `Ẹ káàárọ̀, "Èkó" \ 🌍`
+    _ = post(ada, text, "lagos")
+    reply = phone.ask()
+    expect not reply.contains("Post ")
+    expect phone.receive(reply) == :patch and phone.ids() == [5, 4, 3]
+    top = phone.posts[0]
+    expect (top.author, top.topic, top.text, top.time)
+      == ("ada", "lagos", text, Clock.now().seconds())
+  })
+}
+
+test "the whole list is sent when it's smaller than the patch" with scenarios {
+  with_server(() => {
+    ada = sign_up("ada")
+    post_many(ada, 10)
+    var phone = Phone(ada, limit: 10)
+    _ = phone.sync()
+
+    // Keeping one short post saves less than the steps for the other nine would cost.
+    post_many(ada, 9)
+    expect phone.sync() == :whole and phone.ids()[9] == 10
+    post_many(ada, 5)
+    expect phone.sync() == :patch
+  })
+}
+
+test "a version that isn't this device's gets the whole list" with scenarios {
+  with_server(() => {
+    (ada, bayo) = (sign_up("ada"), sign_up("bayo"))
+    post_many(ada, 3)
+    var phone = Phone(ada, limit: 3)
+    _ = phone.sync()
+    expect Phone { ..phone, owner: bayo }.ask().status() == 404
+
+    var other = Phone { ..Phone(ada, limit: 3, name: "tecno"), version: phone.version }
+    expect other.sync() == :whole
+
+    expect ada.delete("/devices/itel").status() == 204
+    expect phone.ask().status() == 404
+    phone.set_limit(3)
+    expect phone.sync() == :whole
+  })
+}
+
+test "a phone still gets a patch after many lost replies and a restart" with scenarios {
+  with_server(() => {
+    ada = sign_up("ada")
+    post_many(ada, 40)
+    var phone = Phone(ada, limit: 40)
+    _ = phone.sync()
+    for _ in 0..12 {
+      post_many(ada, 1)
+      _ = phone.ask()
+    }
+
+    kill()
+    start([])
+    expect phone.sync() == :patch and phone.ids() == List.filled_by(40, i => 52 - i)
+  })
+}
+
+test "a phone's limit can rise or fall" with scenarios {
+  with_server(() => {
+    ada = sign_up("ada")
+    post_many(ada, 6)
+    var phone = Phone(ada, limit: 4)
+    _ = phone.sync()
+    phone.set_limit(5)
+    expect phone.sync() == :patch and phone.ids() == [6, 5, 4, 3, 2]
+    phone.set_limit(2)
+    expect phone.sync() == :whole and phone.ids() == [6, 5]
+  })
+}
+
+// `simulate` runs this many times, with a crash, a power loss or a bad disk at each write in turn,
+// and with the requests in different orders.
+test "whatever fails, any reply that arrives can be patched from" with scenarios {
+  with_server(() => {
+    ada = sign_up("ada")
+    post_many(ada, 5)
+    var phone = Phone(ada, limit: 5)
+    _ = phone.sync()
+    post_many(ada, 1)
+    replies = simulate(() => tasks.map_index(3, i => {
+      if i == 1 { send_post(ada, "Late news") } else { phone.ask() }
+    }))
+
+    post_many(ada, 1)
+    var fresh = Phone(ada, limit: 5, name: "tecno")
+    _ = fresh.sync()
+    for i in [0, 2] {
+      var twin = copy phone
+      if replies[i].end is :status(200) { expect twin.receive(replies[i]) == :patch }
+      expect twin.sync() == :patch and twin.posts == fresh.posts
+    }
+  })
+}
+
 // The next two tests find each route by themselves, starting from the requests that are sent here.
 fn set_up_customer(name: Str) -> Customer {
   (owner, spare) = (sign_up(name), log_in(name))
   _ = post(owner, "{name} says hello")
   _ = register(owner, "{name}-phone", 2)
+  _ = owner.post("/devices/{name}-phone/sync", "")
   Customer { people: [owner], leavers: [(spare, spare.new_request("POST", "/logout", ""))] }
 }
 
 test "each route keeps members apart" with scenarios {
   set_time_limit(5m)
-  access_test.run(with_server, set_up_customer)
+  access_test.run(with_server, set_up_customer, [:shared_reply("POST /devices/:name/sync")])
 }
 
 // This sends thousands of generated requests, and fails if one breaks a rule in state.stet, causes

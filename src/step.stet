@@ -9,7 +9,12 @@ pub type Step =
   | move(from: Size, to: Size)  // `to` is where the post ends up.
   | insert(at: Size, card: Card)
 
-pub Step is Json { remove as "r"; recount as "c"; move as "m"; insert as "i" }
+pub Step is Json {
+  remove as "r"
+  recount as "c"
+  move as "m"
+  insert as "i"
+}
 
 // What a phone holds after one step, or none if the step names a position that isn't there.
 pub spec fn after_step(cards: [Card], step: Step) -> [Card]? {
