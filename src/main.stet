@@ -14,6 +14,7 @@ import ./access
 import ./accounts
 import ./devices
 import ./posts
+import ./reactions
 import ./state { database }
 import ./sync
 
@@ -24,6 +25,7 @@ fn add_routes(edit router: http.Router<Text>) {
   accounts.add_routes(edit router)
   devices.add_routes(edit router)
   posts.add_routes(edit router)
+  reactions.add_routes(edit router)
   sync.add_routes(edit router)
   router.health("/healthz", () => true)
 }

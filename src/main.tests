@@ -202,10 +202,42 @@ test "whatever fails, any reply that arrives can be patched from" with scenarios
   })
 }
 
+fn react(member: TestClient, id: Int) -> Reply { member.put("/posts/{id}/reaction", "") }
+
+test "a reaction costs one count and one move, and can be taken back" with scenarios {
+  with_server(() => {
+    (ada, bayo) = (sign_up("ada"), sign_up("bayo"))
+    post_many(ada, 4)
+    var phone = Phone(ada, limit: 4)
+    _ = phone.sync()
+    for _ in 0..2 { expect react(bayo, 1).status() == 204 }
+    reply = phone.ask()
+    expect reply.json_at("patch.2") == `[{"c":[3,1]},{"m":[3,0]}]`
+    expect phone.receive(reply) == :patch and phone.ids() == [1, 4, 3, 2]
+
+    expect ada.delete("/posts/1/reaction").status() == 204
+    wait(72h)
+    expect phone.sync() == :nothing
+    for _ in 0..2 { expect bayo.delete("/posts/1/reaction").status() == 204 }
+    expect phone.sync() == :patch and phone.ids() == [4, 3, 2, 1] and phone.posts[3].reactions == 0
+    expect react(bayo, 5).status() == 404
+  })
+}
+
+test "reactions at the same time are each counted once" with scenarios {
+  with_server(() => {
+    readers = [sign_up("ada"), sign_up("bayo")]
+    id = post(readers[0], "Goal!")
+    _ = simulate(only: [], () => tasks.map_index(4, i => react(readers[i % 2], id)))
+    var phone = Phone(readers[0], limit: 1)
+    expect phone.sync() == :whole and phone.posts[0].reactions == 2
+  })
+}
+
 // The next two tests find each route by themselves, starting from the requests that are sent here.
 fn set_up_customer(name: Str) -> Customer {
   (owner, spare) = (sign_up(name), log_in(name))
-  _ = post(owner, "{name} says hello")
+  _ = react(owner, post(owner, "{name} says hello"))
   _ = register(owner, "{name}-phone", 2)
   _ = owner.post("/devices/{name}-phone/sync", "")
   Customer { people: [owner], leavers: [(spare, spare.new_request("POST", "/logout", ""))] }
@@ -213,7 +245,10 @@ fn set_up_customer(name: Str) -> Customer {
 
 test "each route keeps members apart" with scenarios {
   set_time_limit(5m)
-  access_test.run(with_server, set_up_customer, [:shared_reply("POST /devices/:name/sync")])
+  access_test.run(with_server, set_up_customer, [
+    :shared_reply("POST /devices/:name/sync"),
+    :shared("/posts/:id/reaction"),
+  ])
 }
 
 // This sends thousands of generated requests, and fails if one breaks a rule in state.stet, causes

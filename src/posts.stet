@@ -4,6 +4,7 @@ import server/http { Created, Reply, Request, Response, SignedIn }
 import server/rate
 import server/verbs { Verbs }
 import ./card { PostId, PostText, Topic }
+import ./ranking { Standing }
 import ./state { database, Post }
 
 pub fn add_routes(edit router: http.Router<Text>) { router.write("POST /posts", create) }
@@ -20,14 +21,9 @@ fn create(caller: SignedIn<Text>, request: Request, new: NewPost) -> Response {
     author = tx.members.get(tx.user_id) else panic("a caller is a member")
     state.last_post_id += 1
     id = state.last_post_id
-    state.posts.insert(id, Post {
-      author_id: tx.user_id,
-      author_name: author.name,
-      topic: new.topic,
-      posted_at: tx.now,
-      text: new.text,
-    })
+    state.posts.insert(id, Post { author_id: tx.user_id, author_name: author.name, text: new.text })
 
+    state.standings.insert(id, Standing { topic: new.topic, posted_at: tx.now })
     Created(Posted { id }).respond()
   })
 }

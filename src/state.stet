@@ -3,19 +3,15 @@
 import server/private_rows { Private }
 import server/saved_state { Tx }
 import server/store
-import ./card { PostId, PostText, Topic }
+import ./card { PostId, PostText }
 import ./device { Device }
+import ./ranking { Standing }
 
 pub const max_posts_per_member = 10_000
 pub const max_devices_per_member = 20
+pub const max_reactions_per_member = 100_000
 
-pub data Post {
-  author_id: Text,
-  author_name: Text,
-  topic: Topic,
-  posted_at: Moment,
-  text: PostText,
-}
+pub data Post { author_id: Text, author_name: Text, text: PostText }
 
 pub data PostIndexes { author: store.Index<Text> }
 
@@ -23,8 +19,26 @@ pub PostIndexes is store.Indexes<PostId, Post> {
   fn add_keys(edit self, _id: PostId, post: Post) { @author.add(post.author_id) }
 }
 
+pub data StandingIndexes { score: store.Index<(Moment, PostId)> }
+
+pub StandingIndexes is store.Indexes<PostId, Standing> {
+  fn add_keys(edit self, id: PostId, standing: Standing) { @score.add((standing.score(), id)) }
+}
+
+pub data Reaction {}
+pub data ReactionIndexes { member: store.Index<Text> }
+
+pub ReactionIndexes is store.Indexes<(PostId, Text), Reaction> {
+  fn add_keys(edit self, key: (PostId, Text), _reaction: Reaction) { @member.add(key.1) }
+}
+
 pub type State {
   pub posts: store.Table<PostId, Post, store.InMemory, PostIndexes> = store.Table(),
+  pub standings: store.Table<PostId, Standing, store.InMemory, StandingIndexes> = store.Table(),
+
+  // By post and member.
+  pub reactions: store.Table<(PostId, Text), Reaction, store.InMemory, ReactionIndexes> =
+    store.Table(),
 
   // Posts are numbered in turn, since a random id would cost a reader 30 more bytes for each.
   pub last_post_id: PostId = 0,
@@ -37,6 +51,11 @@ pub State is store.Tables
 
 pub const database = saved_state.Database<State>.new()
 
+fn State.is_counted(self, id: PostId) -> Bool {
+  standing = @standings.get(id) else return true
+  standing.reactions == @reactions.count_under(id)
+}
+
 pub State is saved_state.Stored {
   keeps_members = true
 
@@ -44,7 +63,7 @@ pub State is saved_state.Stored {
   // saved.
   fn rules(before: State, after: State, edit tx: Tx) {
     // A new table won't compile until it's listed here. Give it a rule, or write `name: _`.
-    State { posts, last_post_id, devices } = after
+    State { posts, standings, reactions, last_post_id, devices } = after
 
     // Patches rely on the next two rules, since they never resend a post that a phone holds.
     ids_are_new = last_post_id >= before.last_post_id
@@ -57,6 +76,10 @@ pub State is saved_state.Stored {
     never_edited = posts.all_changes(before.posts, (_, old_post, new_post) => {
       old_post is none or new_post is none
     })
+      and standings.all_changes(before.standings, (_, old_row, new_row) => {
+        (some(was), some(now)) = (old_row, new_row) else return true
+        now == Standing { ..was, reactions: now.reactions }
+      })
 
     tx.guard_rule("a post is never edited", never_edited)
 
@@ -69,6 +92,26 @@ pub State is saved_state.Stored {
       id => posts.count_by(it => it.author, id) <= max_posts_per_member,
     )
     tx.guard_rule("a member's posts are limited", within_quota, message: "You have too many posts.")
+
+    all_ranked = posts.all_changes(before.posts, (id, _, _) => posts.has(id) == standings.has(id))
+      and standings.all_changes(before.standings, (id, _, _) => posts.has(id) == standings.has(id))
+    tx.guard_rule("a post is ranked for as long as it's stored", all_ranked)
+
+    counts_are_true = reactions.all_changes(
+      before.reactions,
+      ((id, _), _, _) => after.is_counted(id),
+    ) and standings.all_changes(before.standings, (id, _, _) => after.is_counted(id))
+    tx.guard_rule("a post's count is the number of its reactions", counts_are_true)
+
+    only_own_reactions =
+      reactions.all_changes(before.reactions, ((_, member), _, _) => member == tx.user_id)
+    tx.guard_rule("a member can change only their own reactions", only_own_reactions)
+
+    tx.guard_rule(
+      "a member's reactions are limited",
+      reactions.count_by(it => it.member, tx.user_id) <= max_reactions_per_member,
+      message: "You have too many reactions.",
+    )
 
     only_own_devices = devices.all_changes(before.devices, ((member, _), _, new_row) => {
       member == tx.user_id and (new_row?.owner else member) == member

@@ -12,29 +12,37 @@ fn is_allowed(user_id: Str, make_edit: fn(edit State)) -> Bool {
   tx.broken_rule is none
 }
 
-fn post_by(author: Str) -> Post {
-  Post {
-    author_id: author,
-    author_name: author,
-    topic: "news",
-    posted_at: Moment.epoch(),
-    text: "hi",
-  }
+fn post_by(author: Str) -> Post { Post { author_id: author, author_name: author, text: "hi" } }
+
+fn new_standing() -> Standing { Standing { topic: "news", posted_at: Moment.epoch() } }
+
+fn put_post(edit state: State, id: PostId, author: Str) {
+  state.posts.insert(id, post_by(author))
+  state.standings.insert(id, new_standing())
 }
 
 fn add_post(edit state: State, author: Str) {
   state.last_post_id += 1
-  state.posts.insert(state.last_post_id, post_by(author))
+  put_post(edit state, state.last_post_id, author)
+}
+
+fn add_reaction(edit state: State, member: Str) {
+  state.reactions.insert((2, member), Reaction {})
+  _ = state.standings.update(2, standing => { standing.reactions += 1 })
 }
 
 test "a post's id is never used again" {
   expect is_allowed("ada", state => add_post(edit state, "ada"))
-  expect not is_allowed("ada", state => state.posts.insert(each(1, 3), post_by("ada")))
+  expect not is_allowed("ada", state => put_post(edit state, each(1, 3), "ada"))
   expect not is_allowed("ada", state => { state.last_post_id = 1 })
 }
 
 test "a post is never edited" {
   expect not is_allowed("ada", state => state.posts.put(2, Post { ..post_by("ada"), text: "bye" }))
+  expect not is_allowed("ada", state => state.standings.put(2, Standing {
+    ..new_standing(),
+    topic: "sport",
+  }))
 }
 
 test "a post's author is the member who wrote it" {
@@ -50,4 +58,31 @@ test "a member can change only their own devices" {
   phone = Private("ada", Device(30))
   expect is_allowed("ada", state => state.devices.put(("ada", "itel"), phone))
   expect not is_allowed("bayo", state => state.devices.put((each("ada", "bayo"), "itel"), phone))
+}
+
+test "a post is ranked for as long as it's stored" {
+  expect not is_allowed("ada", state => state.posts.remove(2))
+  expect not is_allowed("ada", state => state.standings.remove(2))
+}
+
+test "a post's count is the number of its reactions" {
+  expect not is_allowed("bayo", state => state.reactions.insert((2, "bayo"), Reaction {}))
+  expect not is_allowed("bayo", state => state.standings.put(2, Standing {
+    ..new_standing(),
+    reactions: 1,
+  }))
+}
+
+test "a member can change only their own reactions" {
+  expect is_allowed("bayo", state => add_reaction(edit state, "bayo"))
+  expect not is_allowed("ada", state => add_reaction(edit state, "bayo"))
+}
+
+test "a member has at most 100,000 reactions" {
+  count = each(100_000, 100_001)
+  allowed = is_allowed("bayo", state => {
+    for id in 3..count + 3 { state.reactions.insert((id, "bayo"), Reaction {}) }
+  })
+
+  expect allowed == (count == 100_000)
 }

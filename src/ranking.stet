@@ -1,0 +1,12 @@
+// How posts are ranked.
+//
+// A score is a time: when the post was made, plus a boost. The clock going on doesn't change any
+// score, so a quiet community costs its readers no patches.
+import ./card { Topic }
+
+// The part of a post that it's ranked by. It's stored apart from the text, which a reaction would
+// otherwise write to disk again.
+pub data Standing { topic: Topic, posted_at: Moment, reactions: Size = 0 }
+
+// The square root keeps a popular post from staying at the top for months.
+pub fn Standing.score(self) -> Moment { @posted_at + 30m * @reactions.isqrt() }
