@@ -3,6 +3,7 @@ import server/http
 import server/private_rows { Private, Reader }
 import server/saved_state { Tx }
 import ./device { Device }
+import ./ranking { Interests }
 import ./state { State }
 
 // Who is asking. The field is private, so that handlers can't read a row themselves.
@@ -37,4 +38,13 @@ pub fn device(state: State, viewer: Viewer, name: Str) -> Device? {
 
 pub fn save_device(edit state: State, viewer: Viewer, name: Str, take changed: Device) {
   state.devices.put((viewer.id(), name), Private(viewer.id(), changed))
+}
+
+pub fn interests(state: State, viewer: Viewer) -> Interests {
+  stored = state.interests.get(viewer.id()) else return Interests {}
+  stored.read(viewer.reader) else panic("a member's interests are stored under their own id")
+}
+
+pub fn save_interests(edit state: State, viewer: Viewer, take changed: Interests) {
+  state.interests.put(viewer.id(), Private(viewer.id(), changed))
 }

@@ -17,6 +17,7 @@ import ./posts
 import ./reactions
 import ./state { database }
 import ./sync
+import ./topics
 
 // A private row can only be read for its owner. That takes this claim and those in access.stet.
 claim never uses private_rows.read_as except [access.viewer_for, access.writer_for]
@@ -27,6 +28,7 @@ fn add_routes(edit router: http.Router<Text>) {
   posts.add_routes(edit router)
   reactions.add_routes(edit router)
   sync.add_routes(edit router)
+  topics.add_routes(edit router)
   router.health("/healthz", () => true)
 }
 

@@ -4,6 +4,7 @@ import tasks
 import server/access_test { Customer }
 import server/request_search
 import server/scenarios { Reply, TestClient, anonymous, as_user, kill, start, wait }
+import server/two_worlds
 import ./phone { Phone }
 
 fn with_server(scenario: fn()) { scenarios.run(main, scenario) }
@@ -234,10 +235,46 @@ test "reactions at the same time are each counted once" with scenarios {
   })
 }
 
+fn follow(reader: TestClient, names: [Text]) -> Reply {
+  reader.put("/topics", json.object().put("topics", names).finish())
+}
+
+test "following a topic lifts its posts by twelve hours, for that reader alone" with scenarios {
+  with_server(() => {
+    (ada, bayo) = (sign_up("ada"), sign_up("bayo"))
+    _ = post(ada, "Eagles lose", "sport")
+    wait(2h)
+    _ = post(ada, "Eagles win", "sport")
+    wait(11h)
+    _ = post(ada, "Fuel is up")
+    var fan = Phone(bayo, limit: 3), other = Phone(ada, limit: 3)
+    _ = fan.sync()
+    expect follow(bayo, ["sport", "music", "sport"]).status() == 204
+    expect bayo.get("/topics").body == `{"topics":["music","sport"]}`
+    expect fan.sync() == :patch and fan.ids() == [2, 3, 1]
+    expect other.sync() == :whole and other.ids() == [3, 2, 1]
+
+    expect follow(bayo, List.filled_by(50, i => "topic-{i}")).status() == 204
+    expect follow(bayo, List.filled_by(51, i => "topic-{i}")).status() == 400
+  })
+}
+
+// This runs in two worlds, and Ada acts in only one. Then Bayo and a guest try every route, and the
+// test fails if they're sent anything different.
+test "nobody else can tell what Ada follows, or what phones she has" with scenarios {
+  two_worlds.run(with_server, worlds => {
+    (ada, bayo) = (set_up_customer("ada").people[0], set_up_customer("bayo").people[0])
+    outsiders = [bayo, anonymous()]
+    _ = worlds.secretly(owner: ada, outsiders: outsiders, () => follow(ada, ["news"]))
+    _ = worlds.secretly(owner: ada, outsiders: outsiders, () => register(ada, "hidden", 5))
+  })
+}
+
 // The next two tests find each route by themselves, starting from the requests that are sent here.
 fn set_up_customer(name: Str) -> Customer {
   (owner, spare) = (sign_up(name), log_in(name))
   _ = react(owner, post(owner, "{name} says hello"))
+  _ = follow(owner, ["{name}-fans"])
   _ = register(owner, "{name}-phone", 2)
   _ = owner.post("/devices/{name}-phone/sync", "")
   Customer { people: [owner], leavers: [(spare, spare.new_request("POST", "/logout", ""))] }

@@ -10,3 +10,11 @@ pub data Standing { topic: Topic, posted_at: Moment, reactions: Size = 0 }
 
 // The square root keeps a popular post from staying at the top for months.
 pub fn Standing.score(self) -> Moment { @posted_at + 30m * @reactions.isqrt() }
+
+pub type Topics = List<Topic> where it.size <= 50, "can't be more than 50 topics"
+
+// The topics that one reader follows.
+pub data Interests { topics: Topics = [] }
+
+// What a reader adds to the score of a post in a topic that they follow.
+pub const followed_boost = 12h

@@ -5,7 +5,7 @@ import server/saved_state { Tx }
 import server/store
 import ./card { PostId, PostText }
 import ./device { Device }
-import ./ranking { Standing }
+import ./ranking { Interests, Standing }
 
 pub const max_posts_per_member = 10_000
 pub const max_devices_per_member = 20
@@ -19,10 +19,16 @@ pub PostIndexes is store.Indexes<PostId, Post> {
   fn add_keys(edit self, _id: PostId, post: Post) { @author.add(post.author_id) }
 }
 
-pub data StandingIndexes { score: store.Index<(Moment, PostId)> }
+pub data StandingIndexes {
+  score: store.Index<(Moment, PostId)>,
+  topic_score: store.Index<(Text, Moment, PostId)>,
+}
 
 pub StandingIndexes is store.Indexes<PostId, Standing> {
-  fn add_keys(edit self, id: PostId, standing: Standing) { @score.add((standing.score(), id)) }
+  fn add_keys(edit self, id: PostId, standing: Standing) {
+    @score.add((standing.score(), id))
+    @topic_score.add((standing.topic, standing.score(), id))
+  }
 }
 
 pub data Reaction {}
@@ -45,6 +51,9 @@ pub type State {
 
   // By member and name.
   pub devices: store.Table<(Text, Text), Private<Device>> = store.Table(),
+
+  // By member.
+  pub interests: store.Table<Text, Private<Interests>> = store.Table(),
 }
 
 pub State is store.Tables
@@ -63,7 +72,7 @@ pub State is saved_state.Stored {
   // saved.
   fn rules(before: State, after: State, edit tx: Tx) {
     // A new table won't compile until it's listed here. Give it a rule, or write `name: _`.
-    State { posts, standings, reactions, last_post_id, devices } = after
+    State { posts, standings, reactions, last_post_id, devices, interests } = after
 
     // Patches rely on the next two rules, since they never resend a post that a phone holds.
     ids_are_new = last_post_id >= before.last_post_id
@@ -124,5 +133,11 @@ pub State is saved_state.Stored {
       devices.count_under(tx.user_id) <= max_devices_per_member,
       message: "You have too many devices.",
     )
+
+    only_own_interests = interests.all_changes(before.interests, (member, _, new_row) => {
+      member == tx.user_id and (new_row?.owner else member) == member
+    })
+
+    tx.guard_rule("a member can change only their own topics", only_own_interests)
   }
 }

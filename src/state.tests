@@ -86,3 +86,9 @@ test "a member has at most 100,000 reactions" {
 
   expect allowed == (count == 100_000)
 }
+
+test "a member can change only their own topics" {
+  followed = Private("ada", Interests { topics: ["sport"] })
+  expect is_allowed("ada", state => state.interests.put("ada", followed))
+  expect not is_allowed("bayo", state => state.interests.put(each("ada", "bayo"), followed))
+}

@@ -40,7 +40,7 @@ fn new_version_name() -> Text { codec.base64_url(Random.bytes(8)) }
 
 fn plan_sync(edit state: State, viewer: Viewer, name: Str, have: Str, new_name: Str) -> Plan {
   var device = error.found(access.device(state, viewer, name))
-  feed = current_feed(state, device.limit)
+  feed = current_feed(state, access.interests(state, viewer), device.limit)
   version = device.remember(feed.map(card => card.seen()), new_name, in_use: have)
   plan = Plan { version, feed, held: device.versions.get(have), limit: device.limit }
   if version == new_name { access.save_device(edit state, viewer, name, device) }
