@@ -4,7 +4,8 @@ import server/private_rows { Private, Reader }
 import server/saved_state { Tx }
 import ./device { Device }
 import ./ranking { Interests }
-import ./state { State }
+import ./roles
+import ./state { Post, State }
 
 // Who is asking. The field is private, so that handlers can't read a row themselves.
 pub check Viewer { reader: Reader }
@@ -47,4 +48,8 @@ pub fn interests(state: State, viewer: Viewer) -> Interests {
 
 pub fn save_interests(edit state: State, viewer: Viewer, take changed: Interests) {
   state.interests.put(viewer.id(), Private(viewer.id(), changed))
+}
+
+pub fn may_remove(tx: Tx, post: Post) -> Bool {
+  post.author_id == tx.user_id or tx.role >= roles.moderator
 }

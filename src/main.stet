@@ -15,6 +15,8 @@ import ./accounts
 import ./devices
 import ./posts
 import ./reactions
+import ./removals
+import ./roles
 import ./state { database }
 import ./sync
 import ./topics
@@ -27,6 +29,7 @@ fn add_routes(edit router: http.Router<Text>) {
   devices.add_routes(edit router)
   posts.add_routes(edit router)
   reactions.add_routes(edit router)
+  removals.add_routes(edit router)
   sync.add_routes(edit router)
   topics.add_routes(edit router)
   router.health("/healthz", () => true)
@@ -44,12 +47,14 @@ fn main() {
 
   http_config = http.Config {
     max_body: 65_536,
+    staff_role: roles.admin,
     logged_params: ["id"],  // The log shows each write's :id, so it mustn't be a secret.
   }
 
   // Check the settings first, since opening the data may upgrade it, and that can't be undone.
   http_config.validate(host)
   with saved_state.Store = database.open() {
+    members.add_admin_from_env("ADMIN_NAME", "ADMIN_PASSWORD", database, role: roles.admin)
     cores.each(config.core_count(port), _ => {
       http.serve(
         host,

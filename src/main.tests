@@ -3,11 +3,13 @@ import json
 import tasks
 import server/access_test { Customer }
 import server/request_search
-import server/scenarios { Reply, TestClient, anonymous, as_user, kill, start, wait }
+import server/scenarios { Reply, TestClient, anonymous, as_user, kill, start, stored_rows, wait }
 import server/two_worlds
 import ./phone { Phone }
 
-fn with_server(scenario: fn()) { scenarios.run(main, scenario) }
+fn with_server(scenario: fn()) {
+  scenarios.run(main, settings: ["ADMIN_NAME=chief", "ADMIN_PASSWORD=chief password"], scenario)
+}
 
 fn sign_up(name: Str) -> TestClient {
   as_user(name).with_login(anonymous().post("/join", "name={name}&password={name}+password", :form))
@@ -270,6 +272,45 @@ test "nobody else can tell what Ada follows, or what phones she has" with scenar
   })
 }
 
+test "a removed post leaves the phone, and the next best takes its place" with scenarios {
+  with_server(() => {
+    (ada, bayo) = (sign_up("ada"), sign_up("bayo"))
+    post_many(ada, 3)
+    scam = post(ada, "Send your PIN")
+    _ = react(bayo, scam)
+    expect stored_rows("reactions").size == 1
+    var phone = Phone(bayo.with_header("idempotency-key", "always-the-same"), limit: 3)
+    _ = phone.receive(phone.ask())
+    expect bayo.delete("/posts/{scam}").status() == 403
+    expect ada.delete("/posts/{scam}").status() == 204
+
+    expect not Phone { ..phone, version: "" }.ask().contains("PIN")
+    expect phone.sync() == :patch and phone.ids() == [3, 2, 1]
+    expect ada.delete("/posts/{scam}").status() == 404 and react(bayo, scam).status() == 404
+    expect post(ada, "Sorry") == scam + 1
+
+    wait(1m)
+    expect stored_rows("reactions").is_empty() and stored_rows("sweeps").is_empty()
+  })
+}
+
+test "a moderator can remove any post, until the admin dismisses them" with scenarios {
+  with_server(() => {
+    (ada, bayo, chief) = (sign_up("ada"), sign_up("bayo"), log_in("chief"))
+    post_many(ada, 2)
+    expect bayo.put("/moderators/bayo", "").status() == 403
+    expect chief.put("/moderators/nobody", "").status() == 404
+    expect chief.put("/moderators/bayo", "").status() == 204
+    expect bayo.put("/moderators/ada", "").status() == 403
+    expect bayo.delete("/posts/1").status() == 204
+
+    expect chief.delete("/moderators/chief").status() == 403
+    expect chief.delete("/moderators/bayo").status() == 204
+    expect bayo.delete("/posts/2").status() == 403
+    expect chief.delete("/posts/2").status() == 204
+  })
+}
+
 // The next two tests find each route by themselves, starting from the requests that are sent here.
 fn set_up_customer(name: Str) -> Customer {
   (owner, spare) = (sign_up(name), log_in(name))
@@ -277,7 +318,12 @@ fn set_up_customer(name: Str) -> Customer {
   _ = follow(owner, ["{name}-fans"])
   _ = register(owner, "{name}-phone", 2)
   _ = owner.post("/devices/{name}-phone/sync", "")
-  Customer { people: [owner], leavers: [(spare, spare.new_request("POST", "/logout", ""))] }
+  Customer {
+    people: [owner],
+    staff: [log_in("chief")],
+    staff_only: ["/moderators/*"],
+    leavers: [(spare, spare.new_request("POST", "/logout", ""))],
+  }
 }
 
 test "each route keeps members apart" with scenarios {

@@ -6,6 +6,7 @@ import server/store
 import ./card { PostId, PostText }
 import ./device { Device }
 import ./ranking { Interests, Standing }
+import ./roles
 
 pub const max_posts_per_member = 10_000
 pub const max_devices_per_member = 20
@@ -38,9 +39,18 @@ pub ReactionIndexes is store.Indexes<(PostId, Text), Reaction> {
   fn add_keys(edit self, key: (PostId, Text), _reaction: Reaction) { @member.add(key.1) }
 }
 
+// A removed post whose reactions are still stored.
+pub data Sweep { due: Moment }
+pub data SweepIndexes { due: store.Due }
+
+pub SweepIndexes is store.Indexes<PostId, Sweep> {
+  fn add_keys(edit self, _id: PostId, sweep: Sweep) { @due.add(sweep.due) }
+}
+
 pub type State {
   pub posts: store.Table<PostId, Post, store.InMemory, PostIndexes> = store.Table(),
   pub standings: store.Table<PostId, Standing, store.InMemory, StandingIndexes> = store.Table(),
+  pub sweeps: store.Table<PostId, Sweep, store.InMemory, SweepIndexes> = store.Table(),
 
   // By post and member.
   pub reactions: store.Table<(PostId, Text), Reaction, store.InMemory, ReactionIndexes> =
@@ -72,7 +82,7 @@ pub State is saved_state.Stored {
   // saved.
   fn rules(before: State, after: State, edit tx: Tx) {
     // A new table won't compile until it's listed here. Give it a rule, or write `name: _`.
-    State { posts, standings, reactions, last_post_id, devices, interests } = after
+    State { posts, standings, sweeps: _, reactions, last_post_id, devices, interests } = after
 
     // Patches rely on the next two rules, since they never resend a post that a phone holds.
     ids_are_new = last_post_id >= before.last_post_id
@@ -95,6 +105,12 @@ pub State is saved_state.Stored {
     true_author = posts.all_new_values(before.posts, post => post.author_id, id => id == tx.user_id)
     tx.guard_rule("a post's author is the member who wrote it", true_author)
 
+    removed_by_right = posts.all_old_rows(before.posts, post => {
+      post.author_id == tx.user_id or tx.role >= roles.moderator
+    })
+
+    tx.guard_rule("only its author or a moderator can remove a post", removed_by_right)
+
     within_quota = posts.all_new_values(
       before.posts,
       post => post.author_id,
@@ -112,8 +128,11 @@ pub State is saved_state.Stored {
     ) and standings.all_changes(before.standings, (id, _, _) => after.is_counted(id))
     tx.guard_rule("a post's count is the number of its reactions", counts_are_true)
 
-    only_own_reactions =
-      reactions.all_changes(before.reactions, ((_, member), _, _) => member == tx.user_id)
+    // The exception is for sweeping up after a removed post.
+    only_own_reactions = reactions.all_changes(before.reactions, ((id, member), _, new_row) => {
+      member == tx.user_id or (new_row is none and not posts.has(id))
+    })
+
     tx.guard_rule("a member can change only their own reactions", only_own_reactions)
 
     tx.guard_rule(

@@ -92,3 +92,13 @@ test "a member can change only their own topics" {
   expect is_allowed("ada", state => state.interests.put("ada", followed))
   expect not is_allowed("bayo", state => state.interests.put(each("ada", "bayo"), followed))
 }
+
+test "a member can remove only their own posts" {
+  member = each("ada", "bayo", "")
+  allowed = is_allowed(member, state => {
+    state.posts.remove(2)
+    state.standings.remove(2)
+  })
+
+  expect allowed == (member == "ada")
+}
