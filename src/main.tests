@@ -311,6 +311,26 @@ test "a moderator can remove any post, until the admin dismisses them" with scen
   })
 }
 
+test "a phone that accepts gzip gets the reply that's smaller once compressed" with scenarios {
+  with_server(() => {
+    ada = sign_up("ada")
+    for _ in 0..60 { _ = post(ada, "Amen") }
+    var plain = Phone(ada, limit: 100)
+    _ = plain.sync()
+    var zipped = Phone { ..plain, owner: ada.with_header("accept-encoding", "gzip") }
+
+    // These posts are all alike, so the list compresses much better than the steps do.
+    for id in 1..=60 {
+      if id * 7 % 11 < 5 { _ = react(ada, id) }
+    }
+
+    (plain_reply, zipped_reply) = (plain.ask(), zipped.ask())
+    expect zipped_reply.bytes().size < plain_reply.bytes().size
+    expect plain.receive(plain_reply) == :patch and zipped.receive(zipped_reply) == :whole
+    expect zipped.posts == plain.posts
+  })
+}
+
 // The next two tests find each route by themselves, starting from the requests that are sent here.
 fn set_up_customer(name: Str) -> Customer {
   (owner, spare) = (sign_up(name), log_in(name))

@@ -1,4 +1,5 @@
 // A phone, written from README.md's description of the API. It uses none of the service's code.
+import gzip
 import json
 import server/scenarios { Reply, TestClient }
 
@@ -35,10 +36,11 @@ pub fn Phone.sync(edit self) -> Received { @receive(@ask()) }
 pub fn Phone.receive(edit self, reply: Reply) -> Received {
   if reply.status() == 204 { return :nothing }
   expect reply.status() == 200
-  @apply(reply.body)
+  if not reply.contains("content-encoding") { return @apply(reply.body) }
+  @apply(gzip.decompress(reply.bytes(), 1 << 20).utf8() else panic("a reply is text"))
 }
 
-pub fn Phone.apply(edit self, body: Str) -> Received {
+fn Phone.apply(edit self, body: Str) -> Received {
   update = json.parse(body)
   if body.starts_with(`{"whole"`) {
     @posts.clear()

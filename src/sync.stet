@@ -1,7 +1,8 @@
 // The route that brings a phone up to date.
 import codec
 import error
-import server/http { Response, SignedIn }
+import server/compression
+import server/http { Request, Response, SignedIn }
 import server/verbs { Verbs }
 import ./access { Viewer }
 import ./card { Card, Seen }
@@ -20,18 +21,23 @@ data Plan { version: Text, feed: List<Card>, held: List<Seen>?, limit: Limit }
 
 // This uses `change` and not `write`, which would store the reply for a repeat of the request. A
 // sync is safe to repeat, and a stored reply could show a post that has since been removed.
-fn sync(caller: SignedIn<Text>, name: DeviceName, holding: Holding) -> Response {
+fn sync(caller: SignedIn<Text>, request: Request, name: DeviceName, holding: Holding) -> Response {
   plan = database.change(caller, (state, tx) => {
     plan_sync(edit state, access.writer_for(tx), name, holding.have, new_version_name())
   })
 
   if plan.version == holding.have { return http.empty(204) }
-  whole = http.json(200, whole_json(plan.version, plan.feed))
+  whole = as_sent(request, whole_json(plan.version, plan.feed))
   held = plan.held else return whole
-  smaller(
-    http.json(200, patch_json(holding.have, held, plan.version, plan.feed, plan.limit)),
-    whole,
-  )
+  patch = as_sent(request, patch_json(holding.have, held, plan.version, plan.feed, plan.limit))
+  smaller(patch, whole)
+}
+
+// Compressing can change which reply is smaller, so it's done before they're compared.
+fn as_sent(request: Request, take body: Text) -> Response {
+  var response = http.json(200, body)
+  compression.gzip(request, edit response)
+  response
 }
 
 // A counter would be shorter, but would give an old name to a new list once a device had been
@@ -48,6 +54,9 @@ fn plan_sync(edit state: State, viewer: Viewer, name: Str, have: Str, new_name: 
 }
 
 fn smaller(take patch: Response, take whole: Response) -> Response {
+  claim identical(result, old patch) or identical(result, old whole)
+  claim body_size(result) <= body_size(old patch) and body_size(result) <= body_size(old whole)
+
   if body_size(whole) < body_size(patch) { whole } else { patch }
 }
 
