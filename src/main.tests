@@ -1,10 +1,13 @@
 // These tests run the real server on a simulated network, disk and clock.
 import json
+import random
+import sim
 import tasks
 import server/access_test { Customer }
 import server/request_search
 import server/scenarios { Reply, TestClient, anonymous, as_user, kill, start, stored_rows, wait }
 import server/two_worlds
+import ./community { Community }
 import ./phone { Phone }
 
 fn with_server(scenario: fn()) {
@@ -328,6 +331,58 @@ test "a phone that accepts gzip gets the reply that's smaller once compressed" w
     expect zipped_reply.bytes().size < plain_reply.bytes().size
     expect plain.receive(plain_reply) == :patch and zipped.receive(zipped_reply) == :whole
     expect zipped.posts == plain.posts
+  })
+}
+
+test "through a busy day, each phone shows what a plain model says it should" with scenarios {
+  sim.set_max_delay(0ms)  // so that the model gives a post the same time as the server does
+  var rng = random.new(each(1, 2, 3))
+  with_server(() => {
+    names = ["ada", "bayo", "chidi", "dele"]
+    subjects = ["news", "sport", "market"]
+    people = names.map(name => sign_up(name))
+    chief = log_in("chief")
+    var phones = people.map(person => Phone(person, limit: 8))
+    var model = Community {}, last_id = 0, patches = 0
+    for turn in 0..600 {
+      who = rng.below(names.size)
+      topic = subjects[rng.below(subjects.size)]
+      recent_id = last_id - rng.below(12)
+      match rng.below(20) {
+        0..=3 => {
+          last_id = post(people[who], "Turn {turn}", topic)
+          model.post(last_id, names[who], topic, "Turn {turn}", Clock.now())
+        }
+        4..=9 => {
+          is_on = rng.below(4) > 0
+          reply = people[who].call(
+            if is_on { "PUT" } else { "DELETE" },
+            "/posts/{recent_id}/reaction",
+            "",
+          )
+          expect reply.status()
+            == if model.set_reaction(recent_id, names[who], is_on) { 204 } else { 404 }
+        }
+        10 => expect chief.delete("/posts/{recent_id}").status()
+          == if model.remove(recent_id) { 204 } else { 404 }
+        11 => {
+          expect follow(people[who], [topic]).status() == 204
+          model.follow(names[who], topic)
+        }
+        12 => phones[who].set_limit(1 + rng.below(15))
+        13 => wait(1m * rng.below(90))
+        14 => { _ = phones[who].ask() }  // The reply is lost.
+        else => {
+          edit phone = phones[who]
+          reply = phone.ask()
+          expect reply.bytes().size <= Phone { ..phone, version: "" }.ask().bytes().size
+          if phone.receive(reply) is :patch { patches += 1 }
+          expect phone.posts == model.feed(names[who], phone.limit)
+        }
+      }
+    }
+
+    expect patches > 50
   })
 }
 

@@ -1,0 +1,33 @@
+// A plain model of the community, written from README.md. It uses none of the service's code.
+import ./phone { Shown }
+
+pub data Written { shown: Shown, posted_at: Moment, reactors: Set<Text> = Set() }
+
+pub data Community { posts: Map<Int, Written> = Map(), followed: Map<Text, Text> = Map() }
+
+pub fn Community.post(edit self, id: Int, author: Str, topic: Str, text: Str, now: Moment) {
+  shown = Shown { id, reactions: 0, author, topic, time: now.seconds(), text }
+  @posts[id] = Written { shown, posted_at: now }
+}
+
+// These two return false if there's no such post.
+pub fn Community.remove(edit self, id: Int) -> Bool { @posts.swap_remove(id) is not none }
+
+pub fn Community.set_reaction(edit self, id: Int, member: Str, is_on: Bool) -> Bool {
+  edit written = @posts.get(id) else return false
+  if is_on { written.reactors.add(member) } else { _ = written.reactors.swap_remove(member) }
+  written.shown.reactions = written.reactors.size
+  true
+}
+
+pub fn Community.follow(edit self, reader: Str, topic: Str) { @followed[reader] = topic }
+
+pub fn Community.feed(self, reader: Str, limit: Int) -> List<Shown> {
+  ranked = @posts.values().sorted_by(written => {
+    half_hours = written.reactors.size.isqrt()
+      + if @followed.get(reader) == written.shown.topic { 24 } else { 0 }
+    (written.posted_at + 30m * half_hours, written.shown.id)
+  })
+
+  ranked.reversed().first_items(limit).map(written => written.shown)
+}
