@@ -1,0 +1,106 @@
+#!/usr/bin/env python3
+"""Syncs the largest feed that the limits allow through the built server, and prints the times.
+
+The phone here reads the replies with Python's own JSON and gzip.
+"""
+import gzip
+import http.client
+import json
+import os
+import random
+import subprocess
+import time
+from concurrent.futures import ThreadPoolExecutor
+
+LIMIT, TOPICS, POSTS_EACH, TEXT_BYTES = 200, 50, 100, 2000
+
+
+def call(token, method, path, body=None, encoding="identity"):
+    headers = {"content-type": "application/json", "accept-encoding": encoding}
+    if token:
+        headers["authorization"] = "Bearer " + token
+    connection = http.client.HTTPConnection("127.0.0.1", int(os.environ["PORT"]), timeout=60)
+    connection.request(method, path, body and json.dumps(body), headers)
+    reply = connection.getresponse()
+    sent = reply.read()
+    connection.close()
+    assert reply.status in (200, 201, 204), (method, path, reply.status, sent)
+    text = gzip.decompress(sent) if reply.getheader("content-encoding") else sent
+    return (json.loads(text) if text else None), len(sent)
+
+
+def join(name):
+    return call(None, "POST", "/join", {"name": name, "password": "a long password"})[0]["token"]
+
+
+class Phone:
+    def __init__(self, token, name, encoding):
+        self.token, self.name, self.encoding = token, name, encoding
+        self.version, self.posts = "", []
+        call(token, "PUT", f"/devices/{name}", {"limit": LIMIT})
+
+    def sync(self):
+        start = time.monotonic()
+        path = f"/devices/{self.name}/sync?have={self.version}"
+        update, size = call(self.token, "POST", path, encoding=self.encoding)
+        kind = next(iter(update)) if update else "nothing"
+        print(f"{self.name}: {kind}, {size} bytes, {(time.monotonic() - start) * 1000:.0f} ms")
+        if kind == "whole":
+            self.version, self.posts = update["whole"]
+        elif kind == "patch":
+            base, version, steps = update["patch"]
+            assert base == self.version
+            for step in steps:
+                self.apply(step)
+                assert len(self.posts) <= LIMIT
+            self.version = version
+        return kind
+
+    def apply(self, step):
+        if "r" in step:
+            del self.posts[step["r"]]
+        elif "c" in step:
+            self.posts[step["c"][0]]["n"] = step["c"][1]
+        elif "m" in step:
+            self.posts.insert(step["m"][1], self.posts.pop(step["m"][0]))
+        else:
+            self.posts.insert(*step["i"])
+
+
+def write_posts(author, is_long):
+    token, rng = join(f"author{author}"), random.Random(author)
+    for i in range(POSTS_EACH):
+        # JSON takes six bytes for each of these, and they compress badly.
+        text = "".join(rng.choices("\x01\x02\x03\x04\x05\x06", k=TEXT_BYTES)) if is_long else "hi"
+        call(token, "POST", "/posts", {"topic": f"topic-{i % TOPICS}", "text": text})
+
+
+def check(pool):
+    # Every followed topic has a phone's worth of posts, and the newest 300 are as long as can be.
+    authors = LIMIT * TOPICS // POSTS_EACH
+    list(pool.map(lambda author: write_posts(author, False), range(3, authors)))
+    list(pool.map(lambda author: write_posts(author, True), range(3)))
+    reader = join("reader")
+    call(reader, "PUT", "/topics", {"topics": [f"topic-{i}" for i in range(TOPICS)]})
+    phones = [Phone(reader, "plain", "identity"), Phone(reader, "zipped", "gzip")]
+    assert [phone.sync() for phone in phones] == ["whole", "whole"]
+    assert [phone.sync() for phone in phones] == ["nothing", "nothing"]
+
+    # Reactions to a random half of the long posts shuffle the feed, and bring in others.
+    last_id = LIMIT * TOPICS
+    for post_id in random.Random(1).sample(range(last_id - 299, last_id + 1), 150):
+        call(reader, "PUT", f"/posts/{post_id}/reaction")
+    assert list(pool.map(Phone.sync, phones)) == ["patch", "patch"]
+    fresh = Phone(reader, "fresh", "identity")
+    fresh.sync()
+    assert len(fresh.posts) == LIMIT and all(phone.posts == fresh.posts for phone in phones)
+
+
+server = subprocess.Popen([os.environ["PROGRAM"]], stdout=subprocess.PIPE, stderr=open("log", "w"))
+try:
+    assert server.stdout.readline().startswith(b"ready")
+    with ThreadPoolExecutor(8) as threads:
+        check(threads)
+finally:
+    server.terminate()
+    server.wait()
