@@ -8,19 +8,37 @@ import ./state { State }
 // Following a topic only lifts posts, and lifts all of that topic's alike. So a post can't be in
 // the feed unless it's among the best `limit` overall, or in one of the followed topics.
 pub fn current_feed(state: State, interests: Interests, limit: Size) -> List<Card> {
-  var scores = Map<PostId, Moment>()
-  for row in state.standings.all_by(it => it.score).reversed().limit(limit) {
-    scores[row.key()] = row.value().score()
-  }
+  claim result.size <= limit
 
-  for topic in interests.topics {
-    for row in state.standings.all_by(it => it.topic_score).under(topic).reversed().limit(limit) {
-      scores[row.key()] = row.value().score() + followed_boost
+  followed = Set.of(interests.topics)
+  var best = List<Entry>()
+  for topic in followed {
+    for row in state.standings.all_by(it => it.topic_score).under(topic).reversed() {
+      if not offer(edit best, (row.value().score() + followed_boost, row.key()), limit) { break }
     }
   }
 
-  ranked = scores.map((id, score) => (score, id)).sorted()
-  ranked.last_items(limit).reversed().map(((_, id)) => card_for(state, id))
+  for row in state.standings.all_by(it => it.score).reversed().limit(limit) {
+    standing = row.value()
+    if followed.has(standing.topic) { continue }
+    if not offer(edit best, (standing.score(), row.key()), limit) { break }
+  }
+
+  best.map(((_, id)) => card_for(state, id))
+}
+
+// A post with its score for one reader.
+type Entry = (Moment, PostId)
+
+// Keeps the best `limit` entries, best first. Returns false if `entry` isn't one of them.
+fn offer(edit best: List<Entry>, entry: Entry, limit: Size) -> Bool {
+  claim if (old best).size <= limit { best.size <= limit }
+
+  at = best.partition_point(other => other > entry)
+  if at >= limit { return false }
+  best.insert(at, entry)
+  best.truncate(limit)
+  true
 }
 
 fn card_for(state: State, id: PostId) -> Card {
