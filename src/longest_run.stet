@@ -45,6 +45,8 @@ pub fn longest_run(ranks: [Size]) -> List<Size> {
 // Returns the Ending for the first position that doesn't have one yet.
 fn best_ending(ranks: [Size], endings: [Ending]) -> Ending {
   require endings.size < ranks.size
+  proved require every ending in endings { ending.length <= endings.size }
+  claim result.length <= endings.size + 1
   claim is_best(ranks, endings, endings.size, result)
 
   rank = ranks[endings.size]

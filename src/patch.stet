@@ -27,6 +27,8 @@ pub fn steps_between(held: [Seen], feed: [Card], limit: Size) -> List<Step> {
   require held.size <= limit, feed.size <= limit
   require has_no_repeats(held.map(seen => seen.id)), has_no_repeats(feed.map(card => card.id))
 
+  claim never panics
+
   // The phone ends with exactly the feed, and is never over its limit on the way.
   claim every phone: [Card] {
     if is_remembered_as(phone, held, feed) { replay(phone, result, limit) == some(feed) }
@@ -112,6 +114,7 @@ fn move_and_insert(ranks: [Size], feed: [Card]) -> List<Step> {
   }
 
   unmoved = longest_run(ranks)
+  prove every at in unmoved { at < ranks.size }
   var steps = List<Step>(), shown = copy ranks, settled = unmoved.map(at => ranks[at])
   proof pigeonhole_in_range(ranks, rank => rank, 0, feed.size)
   for rank in 0..feed.size {

@@ -24,6 +24,7 @@ pub fn patch_json(from: Str, held: [Seen], to: Str, feed: [Card], limit: Size) -
   claim json.try_decode<Update>(result) is some(:patch(named_from, named_to, steps))
     and named_from == from
     and named_to == to
+    and steps == steps_between(held, feed, limit)
     and every phone: [Card] {
       if is_remembered_as(phone, held, feed) { replay(phone, steps, limit) == some(feed) }
     }
