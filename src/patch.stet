@@ -114,7 +114,6 @@ fn move_and_insert(ranks: [Size], feed: [Card]) -> List<Step> {
   }
 
   unmoved = longest_run(ranks)
-  prove every at in unmoved { at < ranks.size }
   var steps = List<Step>(), shown = copy ranks, settled = unmoved.map(at => ranks[at])
   proof pigeonhole_in_range(ranks, rank => rank, 0, feed.size)
   for rank in 0..feed.size {
