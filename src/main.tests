@@ -386,6 +386,14 @@ test "through a busy day, each phone shows what a plain model says it should" wi
   })
 }
 
+test "a member can be made a moderator, whatever their name" with scenarios {
+  name = each("ada@example.ng", "Ọlá")
+  with_server(() => {
+    _ = sign_up(name.percent_encode())
+    expect log_in("chief").put("/moderators/{name.percent_encode()}", "").status() == 204
+  })
+}
+
 // The next two tests find each route by themselves, starting from the requests that are sent here.
 fn set_up_customer(name: Str) -> Customer {
   (owner, spare) = (sign_up(name), log_in(name))
