@@ -22,6 +22,14 @@ pub spec fn ranks_kept(held: [Seen], feed: [Card]) -> [Size] {
   held.filter_map(seen => Size.of(try feed.find_where(card => card.id == seen.id)))
 }
 
+spec fn has_left(seen: Seen, feed: [Card]) -> Bool {
+  every card in feed { card.id != seen.id }
+}
+
+spec fn has_new_count(seen: Seen, feed: [Card]) -> Bool {
+  any card in feed { card.id == seen.id and card.reactions != seen.reactions }
+}
+
 // Every removal comes before any insert, which is what keeps the phone within `limit`.
 pub fn steps_between(held: [Seen], feed: [Card], limit: Size) -> List<Step> {
   require held.size <= limit, feed.size <= limit
@@ -40,6 +48,13 @@ pub fn steps_between(held: [Seen], feed: [Card], limit: Size) -> List<Step> {
       every seen in held { seen.id != card.id }
     }
   }
+
+  // There's one step for each post that has left, has a new count or has come, and none to spare.
+  claim result.count(step => step is :remove(_)) == held.count(seen => has_left(seen, feed))
+  claim result.count(step => step is :recount(_, _))
+    == held.count(seen => has_new_count(seen, feed))
+  claim result.count(step => step is :insert(_, _))
+    == feed.size - held.count(seen => not has_left(seen, feed))
 
   // However many of the kept posts are already in order, at least that many aren't moved.
   claim every run: [Size] {
@@ -70,6 +85,10 @@ fn remove_and_recount(held: [Seen], feed: [Card]) -> (List<Step>, List<Size>) {
   }
 
   claim every step in result.0 { step is :remove(_) | :recount(_, _) }
+  claim result.0.count(step => step is :remove(_)) == held.count(seen => has_left(seen, feed))
+  claim result.0.count(step => step is :recount(_, _))
+    == held.count(seen => has_new_count(seen, feed))
+  claim result.1.size == held.count(seen => not has_left(seen, feed))
   claim every phone: [Card] {
     if is_remembered_as(phone, held, feed) {
       replay(phone, result.0, held.size) == some(cards_at(result.1, feed))
@@ -107,6 +126,8 @@ fn move_and_insert(ranks: [Size], feed: [Card]) -> List<Step> {
   proved require are_ranks(ranks, feed.size)
   claim replay(cards_at(ranks, feed), result, feed.size) == some(feed)
   claim inserts_only_others(result, ranks, feed)
+  claim every step in result { step is :move(_, _) | :insert(_, _) }
+  claim result.count(step => step is :insert(_, _)) == feed.size - ranks.size
   claim every run: [Size] {
     if is_run(ranks, run) {
       result.count(step => step is :move(_, _)) <= ranks.size - run.size
@@ -124,6 +145,7 @@ fn move_and_insert(ranks: [Size], feed: [Card]) -> List<Step> {
     invariant replay(cards_at(ranks, feed), steps, feed.size) == some(cards_at(shown, feed))
     invariant steps.count(step => step is :move(_, _)) + shown.size - ranks.size
       == settled.size - unmoved.size
+    invariant steps.count(step => step is :insert(_, _)) == shown.size - ranks.size
 
     if settled.has(rank) { continue }
 
