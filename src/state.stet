@@ -3,7 +3,7 @@
 import server/private_rows { Private }
 import server/saved_state { Tx }
 import server/store
-import ./card { PostId, PostText }
+import ./card { Card, PostId, PostText }
 import ./device { Device }
 import ./ranking { Interests, Standing }
 import ./roles
@@ -69,6 +69,17 @@ pub type State {
 pub State is store.Tables
 
 pub const database = saved_state.Database<State>.new()
+
+// `card` is a stored post, just as it is now.
+pub spec fn State.stores(self, card: Card) -> Bool {
+  @posts.row(card.id) is some(post)
+    and @standings.row(card.id) is some(standing)
+    and card.author == post.author_name
+    and card.text == post.text
+    and card.topic == standing.topic
+    and card.time == standing.posted_at.seconds()
+    and card.reactions == standing.reactions
+}
 
 fn State.is_counted(self, id: PostId) -> Bool {
   standing = @standings.get(id) else return true
