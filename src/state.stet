@@ -81,6 +81,33 @@ pub spec fn State.stores(self, card: Card) -> Bool {
     and card.reactions == standing.reactions
 }
 
+// `card` may be an earlier copy of a post: that post has been removed, or only its count differs.
+pub spec fn State.could_have_sent(self, card: Card) -> Bool {
+  card.id <= @last_post_id
+    and if @posts.row(card.id) is not none and @standings.row(card.id) is some(standing) {
+      @stores(Card { ..card, reactions: standing.reactions })
+    } else {
+      true
+    }
+}
+
+// What's true of a new server, and after every change.
+pub spec fn State.is_valid(self) -> Bool {
+  every id: PostId {
+    count = @reactions.count_in(:under(id))
+    (@posts.row(id) is none) == (@standings.row(id) is none)
+      and (if @standings.row(id) is some(standing) {
+        standing.reactions == count and @sweeps.row(id) is none
+      } else {
+        true
+      })
+      and (id <= @last_post_id
+        or (@posts.row(id) is none and @sweeps.row(id) is none and count == 0))
+  }
+}
+
+pub proof fn new_state_is_valid() { claim State {}.is_valid() }
+
 fn State.is_counted(self, id: PostId) -> Bool {
   standing = @standings.get(id) else return true
   standing.reactions == @reactions.count_under(id)
@@ -101,7 +128,8 @@ pub State is saved_state.Stored {
         old_post is not none or before.last_post_id < id <= last_post_id
       })
 
-    tx.guard_rule("a post's id is never used again", ids_are_new)
+    kept_ids_are_new = tx.keeps_rule("a post's id is never used again", ids_are_new)
+    proved require kept_ids_are_new
 
     never_edited = posts.all_changes(before.posts, (_, old_post, new_post) => {
       old_post is none or new_post is none
@@ -111,16 +139,20 @@ pub State is saved_state.Stored {
         now == Standing { ..was, reactions: now.reactions }
       })
 
-    tx.guard_rule("a post is never edited", never_edited)
+    kept_never_edited = tx.keeps_rule("a post is never edited", never_edited)
+    proved require kept_never_edited
 
     true_author = posts.all_new_values(before.posts, post => post.author_id, id => id == tx.user_id)
-    tx.guard_rule("a post's author is the member who wrote it", true_author)
+    kept_true_author = tx.keeps_rule("a post's author is the member who wrote it", true_author)
+    proved require kept_true_author
 
     removed_by_right = posts.all_old_rows(before.posts, post => {
       post.author_id == tx.user_id or tx.role >= roles.moderator
     })
 
-    tx.guard_rule("only its author or a moderator can remove a post", removed_by_right)
+    kept_removed_by_right =
+      tx.keeps_rule("only its author or a moderator can remove a post", removed_by_right)
+    proved require kept_removed_by_right
 
     within_quota = posts.all_new_values(
       before.posts,
@@ -156,7 +188,9 @@ pub State is saved_state.Stored {
       member == tx.user_id and (new_row?.owner else member) == member
     })
 
-    tx.guard_rule("a member can change only their own devices", only_own_devices)
+    kept_only_own_devices =
+      tx.keeps_rule("a member can change only their own devices", only_own_devices)
+    proved require kept_only_own_devices
 
     tx.guard_rule(
       "a member's devices are limited",
@@ -168,6 +202,18 @@ pub State is saved_state.Stored {
       member == tx.user_id and (new_row?.owner else member) == member
     })
 
-    tx.guard_rule("a member can change only their own topics", only_own_interests)
+    kept_only_own_interests =
+      tx.keeps_rule("a member can change only their own topics", only_own_interests)
+    proved require kept_only_own_interests
+
+    if not tx.skips_proof {
+      proved require if before.is_valid() { after.is_valid() }
+      proved require if before.is_valid() { all_ranked and counts_are_true and only_own_reactions }
+
+      // A post on a phone stays good, however long ago it was sent.
+      proved require every card: Card {
+        if before.could_have_sent(card) { after.could_have_sent(card) }
+      }
+    }
   }
 }

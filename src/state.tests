@@ -2,11 +2,23 @@
 // would notice if a rule were weakened or removed.
 
 // Returns whether the rules let `user_id` make this edit, starting from a State in which Ada has
-// post 2, and post 1 has been removed.
+// post 2, a phone and a topic, and post 1 has been removed.
 fn is_allowed(user_id: Str, make_edit: fn(edit State)) -> Bool {
+  is_allowed_after(_ => {}, user_id, roles.member, make_edit)
+}
+
+fn is_allowed_after(
+  set_up: fn(edit State),
+  user_id: Str,
+  role: Int,
+  make_edit: fn(edit State),
+) -> Bool {
   var before = State { last_post_id: 1 }
   add_post(edit before, "ada")
-  var after = copy before, tx = saved_state.fake_tx(user_id, Moment.epoch())
+  before.devices.put(("ada", "tecno"), Private("ada", Device(30)))
+  before.interests.put("ada", Private("ada", Interests { topics: ["news"] }))
+  set_up(edit before)
+  var after = copy before, tx = saved_state.fake_tx(user_id, Moment.epoch(), role)
   make_edit(edit after)
   saved_state.run_rules(before, after, edit tx)
   tx.broken_rule is none
@@ -43,6 +55,11 @@ test "a post is never edited" {
     ..new_standing(),
     topic: "sport",
   }))
+
+  expect not is_allowed("ada", state => state.standings.put(2, Standing {
+    ..new_standing(),
+    posted_at: Moment.epoch() + 1s,
+  }))
 }
 
 test "a post's author is the member who wrote it" {
@@ -58,6 +75,7 @@ test "a member can change only their own devices" {
   phone = Private("ada", Device(30))
   expect is_allowed("ada", state => state.devices.put(("ada", "itel"), phone))
   expect not is_allowed("bayo", state => state.devices.put((each("ada", "bayo"), "itel"), phone))
+  expect not is_allowed("bayo", state => state.devices.remove(("ada", "tecno")))
 }
 
 test "a post is ranked for as long as it's stored" {
@@ -78,6 +96,21 @@ test "a member can change only their own reactions" {
   expect not is_allowed("ada", state => add_reaction(edit state, "bayo"))
 }
 
+test "nobody else can take a reaction back while its post is stored" {
+  member = each("ada", "bayo", "")
+  allowed = is_allowed_after(
+    state => add_reaction(edit state, "bayo"),
+    member,
+    roles.moderator,
+    state => {
+      state.reactions.remove((2, "bayo"))
+      state.standings.put(2, new_standing())
+    },
+  )
+
+  expect allowed == (member == "bayo")
+}
+
 test "a member has at most 100,000 reactions" {
   count = each(100_000, 100_001)
   allowed = is_allowed("bayo", state => {
@@ -91,14 +124,15 @@ test "a member can change only their own topics" {
   followed = Private("ada", Interests { topics: ["sport"] })
   expect is_allowed("ada", state => state.interests.put("ada", followed))
   expect not is_allowed("bayo", state => state.interests.put(each("ada", "bayo"), followed))
+  expect not is_allowed("bayo", state => state.interests.remove("ada"))
 }
 
-test "a member can remove only their own posts" {
-  member = each("ada", "bayo", "")
-  allowed = is_allowed(member, state => {
+test "only its author or a moderator can remove a post" {
+  (member, role) = (each("ada", "bayo", ""), each(roles.member, roles.moderator, roles.admin))
+  allowed = is_allowed_after(_ => {}, member, role, state => {
     state.posts.remove(2)
     state.standings.remove(2)
   })
 
-  expect allowed == (member == "ada")
+  expect allowed == (member == "ada" or role != roles.member)
 }
