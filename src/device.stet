@@ -23,6 +23,14 @@ pub fn Device.new(limit: Limit) -> Device { Device { limit } }
 // Forgets the versions that no longer fit, so a phone that names one gets a whole list.
 pub fn Device.set_limit(edit self, limit: Limit) {
   claim @limit == limit
+  claim every name: Text {
+    @versions.get(name)
+      == if (old @versions).get(name) is some(posts) and posts.size <= limit {
+        some(posts)
+      } else {
+        none
+      }
+  }
 
   @versions.retain((_, posts) => posts.size <= limit)
   @limit = limit
@@ -34,7 +42,9 @@ pub fn Device.set_limit(edit self, limit: Limit) {
 // the phone can still be sent a patch however many replies are lost.
 pub fn Device.remember(edit self, take posts: List<Seen>, new_name: Str, in_use: Str) -> Text {
   require posts.size <= @limit, not @versions.has(new_name)
+  proved require posts.all_distinct(seen => seen.id)
   claim @versions.get(result) == some(old posts) and @limit == old @limit
+  claim result == new_name or identical(self, old self)
   claim if (old @versions).has(in_use) { @versions.has(in_use) }
 
   // A name never comes to mean another list.

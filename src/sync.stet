@@ -1,23 +1,18 @@
 // The route that brings a phone up to date.
 import codec
-import error
 import server/compression
 import server/http { Request, Response, SignedIn }
 import server/verbs { Verbs }
-import ./access { Viewer }
-import ./card { Card, Seen }
-import ./device { DeviceName, Limit }
-import ./feed { current_feed }
-import ./state { database, State }
+import ./access
+import ./device { DeviceName }
+import ./plan { Plan, plan_sync }
+import ./state { database }
 import ./update { patch_json, whole_json }
 
 pub fn add_routes(edit router: http.Router<Text>) { router.write("POST /devices/:name/sync", sync) }
 
 // The version on the phone. It may be missing, or one that the service has forgotten.
 data Holding is http.Query { have: Text = "" }
-
-// All that a reply is made from, as it was at one moment. `held` is the list that the phone named.
-data Plan { version: Text, feed: List<Card>, held: List<Seen>?, limit: Limit }
 
 // This uses `change` and not `write`, which would store the reply for a repeat of the request. A
 // sync is safe to repeat, and a stored reply could show a post that has since been removed.
@@ -26,10 +21,10 @@ fn sync(caller: SignedIn<Text>, request: Request, name: DeviceName, holding: Hol
     plan_sync(edit state, access.writer_for(tx), name, holding.have, new_version_name())
   })
 
-  if plan.version == holding.have { return http.empty(204) }
+  if plan.is_current() { return http.empty(204) }
   whole = as_sent(request, whole_json(plan.version, plan.feed))
   held = plan.held else return whole
-  patch = as_sent(request, patch_json(holding.have, held, plan.version, plan.feed, plan.limit))
+  patch = as_sent(request, patch_json(plan.have, held, plan.version, plan.feed, plan.limit))
   smaller(patch, whole)
 }
 
@@ -43,15 +38,6 @@ fn as_sent(request: Request, take body: Text) -> Response {
 // A counter would be shorter, but would give an old name to a new list once a device had been
 // registered again or a backup restored.
 fn new_version_name() -> Text { codec.base64_url(Random.bytes(8)) }
-
-fn plan_sync(edit state: State, viewer: Viewer, name: Str, have: Str, new_name: Str) -> Plan {
-  var device = error.found(access.device(state, viewer, name))
-  feed = current_feed(state, access.interests(state, viewer), device.limit)
-  version = device.remember(feed.map(card => card.seen()), new_name, in_use: have)
-  plan = Plan { version, feed, held: device.versions.get(have), limit: device.limit }
-  if version == new_name { access.save_device(edit state, viewer, name, device) }
-  plan
-}
 
 fn smaller(take patch: Response, take whole: Response) -> Response {
   claim identical(result, old patch) or identical(result, old whole)

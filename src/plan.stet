@@ -1,0 +1,82 @@
+// The part of a sync that reads and changes the stored data.
+import error
+import ./access { Viewer }
+import ./card { Card, Seen }
+import ./device { Limit }
+import ./feed { current_feed, is_feed }
+import ./patch { is_remembered_as }
+import ./state { State }
+
+// All that a reply is made from, as it was at one moment. `held` is the list that `have` names, and
+// `version` is the name of `feed`.
+pub data Plan { have: Text, held: List<Seen>?, version: Text, feed: List<Card>, limit: Limit }
+
+pub fn Plan.is_current(self) -> Bool {
+  claim result == (@held is some(held) and is_list_of(held, @feed))
+
+  @held == some(@feed.map(card => card.seen()))
+}
+
+// `list` has the ids and counts of `cards`, in order.
+pub spec fn is_list_of(list: [Seen], cards: [Card]) -> Bool {
+  list.size == cards.size and every i in 0..list.size {
+    list[i].id == cards[i].id and list[i].reactions == cards[i].reactions
+  }
+}
+
+// `phone` is what a phone holds if it was sent `list`, now or at any earlier time.
+pub spec fn was_sent(phone: [Card], list: [Seen], state: State) -> Bool {
+  is_list_of(list, phone) and every card in phone { state.could_have_sent(card) }
+}
+
+pub fn plan_sync(edit state: State, viewer: Viewer, name: Str, have: Str, new_name: Str) -> Plan {
+  claim succeeds == (access.device(old state, viewer, name) is not none)
+
+  // It starts from the list that the phone named, and ends at this reader's feed.
+  claim if succeeds {
+    access.device(old state, viewer, name) is some(was)
+      and result.have == have
+      and result.held == was.versions.get(have)
+      and result.limit == was.limit
+      and is_feed(result.feed, old state, access.interests(old state, viewer), was.limit)
+  }
+
+  // A phone that holds that list meets the condition of `patch_json`'s claim. And if it's told that
+  // it's current, it has exactly the feed.
+  claim if succeeds and result.held is some(held) {
+    every phone: [Card] {
+      if was_sent(phone, held, old state) {
+        is_remembered_as(phone, held, result.feed) and result.is_current() == (phone == result.feed)
+      }
+    }
+  }
+
+  // The feed is saved under the name that the phone is told, so the next sync can start from it.
+  claim if succeeds and (old state).is_valid() {
+    access.device(state, viewer, name) is some(now)
+      and now.versions.get(result.version) is some(list)
+      and was_sent(result.feed, list, state)
+  }
+
+  // The reply may be lost, so no other name comes to mean another list, and `have` is kept.
+  claim if access.device(old state, viewer, name) is some(was) {
+    access.device(state, viewer, name) is some(now)
+      and now.limit == was.limit
+      and (if was.versions.has(have) {
+        now.versions.get(have) == was.versions.get(have)
+      } else {
+        true
+      })
+      and every version, list in now.versions {
+        version == new_name or was.versions.get(version) == some(list)
+      }
+  }
+
+  var device = error.found(access.device(state, viewer, name))
+  feed = current_feed(state, access.interests(state, viewer), device.limit)
+  held = copy device.versions.get(have)
+  version = device.remember(feed.map(card => card.seen()), new_name, in_use: have)
+  plan = Plan { have, held, version, feed, limit: device.limit }
+  if version == new_name { access.save_device(edit state, viewer, name, device) }
+  plan
+}
