@@ -297,6 +297,28 @@ test "a removed post leaves the phone, and the next best takes its place" with s
   })
 }
 
+test "whatever fails, a removal that was confirmed reaches the phone at its next sync"
+    with scenarios {
+  with_server(() => {
+    (ada, chief) = (sign_up("ada"), log_in("chief"))
+    post_many(ada, 5)
+    var phone = Phone(ada, limit: 4)
+    _ = phone.sync()
+    replies = simulate(() => tasks.map_index(3, i => match i {
+      0 => chief.delete("/posts/4")
+      1 => react(ada, 4)
+      else => phone.ask()
+    }))
+
+    if replies[2].end is :status(200) { _ = phone.receive(replies[2]) }
+    _ = phone.sync()
+    var fresh = Phone(ada, limit: 4, name: "tecno")
+    _ = fresh.sync()
+    expect phone.posts == fresh.posts
+    if replies[0].end is :status(204) { expect phone.ids() == [5, 3, 2, 1] }
+  })
+}
+
 test "a moderator can remove any post, until the admin dismisses them" with scenarios {
   with_server(() => {
     (ada, bayo, chief) = (sign_up("ada"), sign_up("bayo"), log_in("chief"))
@@ -343,6 +365,7 @@ test "through a busy day, each phone shows what a plain model says it should" wi
     people = names.map(name => sign_up(name))
     chief = log_in("chief")
     var phones = people.map(person => Phone(person, limit: 8))
+    phones[0].owner = people[0].with_header("accept-encoding", "gzip")
     var model = Community {}, last_id = 0, patches = 0
     for turn in 0..600 {
       who = rng.below(names.size)

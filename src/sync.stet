@@ -2,11 +2,12 @@
 import codec
 import server/compression
 import server/http { Request, Response, SignedIn }
+import server/saved_state { Database }
 import server/verbs { Verbs }
 import ./access
 import ./device { DeviceName }
 import ./plan { Plan, plan_sync }
-import ./state { database }
+import ./state { database, State }
 import ./update { patch_json, whole_json }
 
 pub fn add_routes(edit router: http.Router<Text>) { router.write("POST /devices/:name/sync", sync) }
@@ -17,9 +18,52 @@ data Holding is http.Query { have: Text = "" }
 // This uses `change` and not `write`, which would store the reply for a repeat of the request. A
 // sync is safe to repeat, and a stored reply could show a post that has since been removed.
 fn sync(caller: SignedIn<Text>, request: Request, name: DeviceName, holding: Holding) -> Response {
+  // The reply is made from a plan for this device and this version, once that plan is saved.
+  claim before plan_sync(_, _, device_name, have, _) {
+    device_name == name and have == holding.have
+  }
+
+  claim before reply_to(asked, planned) {
+    identical(asked, request)
+      and (any plan_sync(_, _, _, _, _) returned made { identical(made, planned) })
+      and any Database<State>.change<Plan>(_, _) returned saved { identical(saved, planned) }
+  }
+
+  claim if succeeds {
+    any reply_to(_, _) returned reply { identical(reply, result) }
+  }
+
   plan = database.change(caller, (state, tx) => {
     plan_sync(edit state, access.writer_for(tx), name, holding.have, new_version_name())
   })
+
+  reply_to(request, plan)
+}
+
+fn reply_to(request: Request, plan: Plan) -> Response {
+  claim (result.status == 204) == plan.is_current()
+
+  // Any other reply is the whole feed, or a patch to it from the list that the phone named.
+  claim plan.is_current() or any as_sent(_, body) returned sent {
+    identical(sent, result)
+      and (body == whole_json(plan.version, plan.feed)
+        or (plan.held is some(held)
+          and body == patch_json(plan.have, held, plan.version, plan.feed, plan.limit)))
+  }
+
+  // It's no larger than either of those, as they'd be sent.
+  claim plan.is_current() or any as_sent(_, body) returned sent {
+    body == whole_json(plan.version, plan.feed) and body_size(result) <= body_size(sent)
+  }
+
+  claim plan.is_current() or plan.held is none or any as_sent(_, body) returned sent {
+    plan.held is some(held)
+      and body == patch_json(plan.have, held, plan.version, plan.feed, plan.limit)
+      and body_size(result) <= body_size(sent)
+  }
+
+  // Both are compressed, or not, as this phone asked.
+  claim before as_sent(asked, _) { identical(asked, request) }
 
   if plan.is_current() { return http.empty(204) }
   whole = as_sent(request, whole_json(plan.version, plan.feed))
@@ -30,6 +74,8 @@ fn sync(caller: SignedIn<Text>, request: Request, name: DeviceName, holding: Hol
 
 // Compressing can change which reply is smaller, so it's done before they're compared.
 fn as_sent(request: Request, take body: Text) -> Response {
+  claim result.status == 200
+
   var response = http.json(200, body)
   compression.gzip(request, edit response)
   response
