@@ -275,6 +275,48 @@ test "nobody else can tell what Ada follows, or what phones she has" with scenar
   })
 }
 
+type PhoneSecret = first_sync | later_sync | new_limit | forgotten | last_allowed
+
+// Bayo's phone has the same name as Ada's, and he knows her versions. Each secret has a run of its
+// own, since forgetting a phone would hide the others.
+test "nobody else can tell that Ada synced, changed a limit or forgot a phone" with scenarios {
+  secret = each(PhoneSecret.all)
+  two_worlds.run(with_server, worlds => {
+    (ada, bayo) = (set_up_customer("ada").people[0], set_up_customer("bayo").people[0])
+    var hers = Phone(ada, limit: 3), his = Phone(bayo, limit: 3)
+    _ = his.sync()
+    if secret is not :first_sync { _ = hers.sync() }
+    if secret is :last_allowed {
+      for i in 2..19 { _ = register(ada, "spare-{i}", 1) }
+    }
+
+    post_many(ada, 1)
+    reply = worlds.secretly(
+      owner: ada,
+      outsiders: [bayo, log_in("chief"), anonymous()],
+      () => match secret {
+        :first_sync | :later_sync => hers.ask()
+        :new_limit => register(ada, "itel", 1)
+        :forgotten => ada.delete("/devices/itel")
+        :last_allowed => register(ada, "last", 1)
+      },
+    )
+
+    // Only another sync shows Ada that she synced. The post makes it save a version in both worlds,
+    // so that their clocks stay level.
+    if secret is :first_sync | :later_sync {
+      _ = hers.receive(reply)
+      post_many(ada, 1)
+      _ = hers.ask()
+    }
+
+    for name in ["itel", "ada-phone"] { _ = Phone { ..hers, owner: bayo, name }.ask() }
+    _ = his.sync()
+    _ = post(bayo, "Anything new?")
+    _ = register(bayo, "last", 1)
+  })
+}
+
 test "a removed post leaves the phone, and the next best takes its place" with scenarios {
   with_server(() => {
     (ada, bayo) = (sign_up("ada"), sign_up("bayo"))
