@@ -26,7 +26,7 @@ pub fn writer_for(tx: Tx) -> Viewer {
 pub fn Viewer.id(self) -> Str { @reader.owner }
 
 // Returns none if the row is someone else's.
-pub fn read_device(viewer: Viewer, stored: Private<Device>) -> Device? {
+fn read_device(viewer: Viewer, stored: Private<Device>) -> Device? {
   claim if result is not none { stored.owner == viewer.reader.owner }
 
   stored.read(viewer.reader)

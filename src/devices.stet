@@ -3,9 +3,9 @@ import error
 import json { Json }
 import server/http { Request, Response, SignedIn }
 import server/verbs { Verbs }
-import ./access
+import ./access { Viewer }
 import ./device { Device, DeviceName, Limit }
-import ./state { database }
+import ./state { database, State }
 
 pub fn add_routes(edit router: http.Router<Text>) {
   router.read("GET /devices", list)
@@ -13,18 +13,20 @@ pub fn add_routes(edit router: http.Router<Text>) {
   router.write("DELETE /devices/:name", forget)
 }
 
-data Listed is Json { name: Text, limit: Int }
-data Devices is Json { devices: List<Listed> }
+pub data Listed is Json { name: Text, limit: Int }
+pub data Devices is Json { devices: List<Listed> }
 
 fn list(caller: SignedIn<Text>, request: Request) -> Devices {
-  database.read(request, state => {
-    viewer = access.viewer_for(caller)
-    devices = state.devices.all().under(viewer.id()).to_list().filter_map((((_, name), stored)) => {
-      Listed { name, limit: (try access.read_device(viewer, stored)).limit }
-    })
+  database.read(request, state => devices_of(state, access.viewer_for(caller)))
+}
 
-    Devices { devices }
+pub fn devices_of(state: State, viewer: Viewer) -> Devices {
+  devices = state.devices.keys_in(:under(viewer.id())).map(((_, name)) => {
+    device = access.device(state, viewer, name) else panic("a device is under its owner's id")
+    Listed { name, limit: device.limit }
   })
+
+  Devices { devices }
 }
 
 data Capacity is Json { limit: Limit }

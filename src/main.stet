@@ -14,6 +14,7 @@ import ./access
 import ./accounts
 import ./devices
 import ./posts
+import ./privacy
 import ./reactions
 import ./removals
 import ./roles

@@ -72,6 +72,10 @@ pub fn plan_sync(edit state: State, viewer: Viewer, name: Str, have: Str, new_na
       }
   }
 
+  // It leaves no trace outside this device's row.
+  claim identical(state, State { ..old state, devices: state.devices })
+  claim state.devices.differs_only_at((old state).devices, (viewer.id(), name))
+
   var device = error.found(access.device(state, viewer, name))
   feed = current_feed(state, access.interests(state, viewer), device.limit)
   held = copy device.versions.get(have)
