@@ -23,7 +23,11 @@ pub fn writer_for(tx: Tx) -> Viewer {
   Viewer { reader: private_rows.read_as(tx.user_id) }
 }
 
-pub fn Viewer.id(self) -> Str { @reader.owner }
+pub fn Viewer.id(self) -> Str {
+  claim result == @reader.owner
+
+  @reader.owner
+}
 
 // Returns none if the row is someone else's.
 fn read_device(viewer: Viewer, stored: Private<Device>) -> Device? {
@@ -34,6 +38,11 @@ fn read_device(viewer: Viewer, stored: Private<Device>) -> Device? {
 
 // Each member names their own devices, so one name can't lead to someone else's.
 pub fn device(state: State, viewer: Viewer, name: Str) -> Device? {
+  claim match state.devices.row((viewer.reader.owner, name)) {
+    some(stored) => identical(result, stored.read(viewer.reader))
+    none => result is none
+  }
+
   read_device(viewer, try state.devices.get((viewer.id(), name)))
 }
 
@@ -42,6 +51,11 @@ pub fn save_device(edit state: State, viewer: Viewer, name: Str, take changed: D
 }
 
 pub fn interests(state: State, viewer: Viewer) -> Interests {
+  claim match state.interests.row(viewer.reader.owner) {
+    some(stored) => stored.read(viewer.reader) == some(result)
+    none => result.topics.is_empty()
+  }
+
   stored = state.interests.get(viewer.id()) else return Interests {}
   stored.read(viewer.reader) else panic("a member's interests are stored under their own id")
 }

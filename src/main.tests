@@ -280,6 +280,7 @@ type PhoneSecret = first_sync | later_sync | new_limit | forgotten | last_allowe
 // Bayo's phone has the same name as Ada's, and he knows her versions. Each secret has a run of its
 // own, since forgetting a phone would hide the others.
 test "nobody else can tell that Ada synced, changed a limit or forgot a phone" with scenarios {
+  set_time_limit(2m)
   secret = each(PhoneSecret.all)
   two_worlds.run(with_server, worlds => {
     (ada, bayo) = (set_up_customer("ada").people[0], set_up_customer("bayo").people[0])
