@@ -64,7 +64,6 @@ fn best_entries(state: State, interests: Interests, limit: Limit) -> List<Entry>
   sources.push(:all)
   var best = List<Entry>(), count = limit / max(followed.size, 1) + 1
   while not sources.is_empty() {
-    invariant is_shortlist(best, state, interests, limit)
     invariant every source in sources { is_source_for(interests, source) }
     invariant every source: Source {
       if is_source_for(interests, source) {
@@ -75,7 +74,6 @@ fn best_entries(state: State, interests: Interests, limit: Limit) -> List<Entry>
     var unfinished = List<Source>()
     for at, next in sources {
       invariant is_shortlist(best, state, interests, limit)
-      invariant every source in unfinished { is_source_for(interests, source) }
       invariant every source: Source {
         if is_source_for(interests, source) {
           unfinished.has(source)
@@ -119,11 +117,6 @@ fn offer_top(
   rows = top_rows(state, source, count)
   var is_done = rows.size < count
   for at, (id, standing) in rows {
-    invariant is_shortlist(best, state, interests, limit)
-    invariant every entry: Entry {
-      if is_decided(old best, entry, limit) { is_decided(best, entry, limit) }
-    }
-
     invariant every row in rows[..at] {
       if belongs_to(source, interests, row.1) {
         is_decided(best, (row.1.score().micros() + boost, row.0), limit)
@@ -136,6 +129,8 @@ fn offer_top(
       }
     }
 
+    // A followed post is left to its topic, which gives it the boost. But even without that, it
+    // shows how low the posts after it are.
     entry = (standing.score().micros() + boost, id)
     if best.size == limit and best[limit - 1] > entry {
       is_done = true

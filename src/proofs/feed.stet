@@ -19,6 +19,7 @@ spec fn is_beaten(best: [Entry], entry: (Int, Int), limit: Int) -> Bool {
   best.size == limit and limit > 0 and best[limit - 1] > entry
 }
 
+// It's in `best`, or can never be.
 spec fn is_decided(best: [Entry], entry: (Int, Int), limit: Int) -> Bool {
   is_beaten(best, entry, limit) or any kept in best { kept == entry }
 }
