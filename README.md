@@ -61,13 +61,27 @@ A POST is `{"i":id,"n":reactions,"a":author,"o":topic,"w":seconds since 1970,"t"
 If a reply is lost, sync again with the same `have`. Ignore a patch whose FROM isn't the version that you hold. Clear your saved version before you change the list, and save the new one when you're done, so that a phone which dies halfway gets a whole list.
 
 ## How sure it is
-**Proved,** for any remembered list and any feed that fit the limit and repeat no post:
-- The patch, as read back from its JSON, turns the phone's list into exactly the feed, and the phone is within its limit after every step. A whole list reads back as the feed.
-- The patch has no text of a post that the phone holds.
-- No larger set of the held posts could have been left unmoved.
+### Proved
+- **The feed** (src/feed.stet) is the reader's highest-scoring posts, best first, and is short of the limit only if there are no more. Each is a stored post with its current count, so none has been removed, and none comes twice. Being newer or getting a reaction never lowers a score.
+- **A sync** (src/plan.stet, src/sync.stet) starts from the list that `have` names on that device, and saves the feed under the version that it sends, before it replies. It keeps the version in use, alters no other, and changes nothing outside that device. It answers 204 just when a phone that holds the named list has exactly the feed. Otherwise it sends the whole list or the patch, whichever has the smaller body. Every remembered list fits the limit.
+- **A patch** (src/patch.stet, src/update.stet), as read back from its JSON, turns the phone's list into exactly the feed, and the phone is within its limit after every step. It has no text of a post that the phone holds. It has one step for each post that left, came or has a new count, and otherwise only moves, and no larger set of posts could have been left unmoved. A whole list reads back as the feed.
+- **Every route and job** (src/state.stet) keeps these rules. A post is never edited and its id is never reused, so a copy on a phone can differ only in its count, however old it is. Only its author or a moderator removes a post. It's ranked for as long as it's stored, and its count matches its reactions. Members post only as themselves, and change only their own phones and topics, and their own reactions to a stored post. The code that removes a post lets its author or a moderator do so, and removes no other.
+- **Privacy** (src/privacy.stet): adding, changing or removing someone else's phone or topics makes no difference to the phones or topics that are read for you, or to your sync's feed, versions or refusal.
 
-It's also proved that a feed and every remembered version fit the limit, that remembering a list neither alters another version nor drops the one in use, and that the comparison of two replies picks one with the smaller body. A device's row can only be read for its owner.
+### Where the proofs stop
+- They're about calls that return. That a sync finishes, and doesn't panic, is only tested.
+- They take the store's word for its tables and indexes, and trust the server library to say who is calling, and to compress and send the reply. That each handler passes on its caller is only tested.
+- No one claim spans a phone's life. Each sync is proved to leave what the next one needs, if the phone follows "What a phone does" and no random version name is drawn twice.
+- The rules about ranked posts, counts and others' reactions, and that a sync leaves what the next one needs, assume `State.is_valid`. That's proved of a new server and kept by every change, but isn't checked of data that an earlier build saved.
+- The privacy proof leaves out timing, the quotas, and any trace that registering a phone, forgetting one or following a topic might leave in public data.
 
-**Checked on every call,** so that a bug would refuse the request and save nothing: a post is never edited and its id is never reused, which the first proof assumes; only its author or a moderator removes it; its count matches its reactions; and members change only their own phones, topics and reactions. That no list repeats a post is checked before each patch is made.
+### Checked on every call
+Every change is also tested against `State.rules` as it runs, so a bug would save nothing. The quotas on posts, reactions and devices have only that check. That a list read from the store repeats no post is checked before a patch is made from it.
 
-**Only tested:** the ranking; that a removed post leaves the feed; that the route hands the right version and feed to the proved code, and compares both replies as they're sent; that nobody learns of another member's phones or topics; and crashes, lost replies and requests at the same time. The tests use a separate phone and a plain model of the community. test/largest.py syncs the largest feed that the limits allow, among 10,000 posts.
+### Only tested
+- The formula for a post's score, apart from the twelve hours for a followed topic.
+- That the other routes accept a valid request and save what was asked, such as a phone's limit, and that only the admin appoints moderators.
+- Crashes, lost replies and requests at the same time, including a removal that races a sync.
+- That no reply on any route shows an outsider, even the admin, that a member synced, changed a limit, or registered or forgot a phone, or shows another member what they follow.
+
+The tests use a separate phone and a plain model of the community. test/largest.py syncs the largest feed that the limits allow, among 10,000 posts.
