@@ -78,6 +78,12 @@ pub fn plan_sync(edit state: State, viewer: Viewer, name: Str, have: Str, new_na
 
   var device = error.found(access.device(state, viewer, name))
   feed = current_feed(state, access.interests(state, viewer), device.limit)
+
+  // The next sync relies on this, and stating it here keeps the proof quick.
+  prove if state.is_valid() {
+    every card in feed { state.could_have_sent(card) }
+  }
+
   held = copy device.versions.get(have)
   version = device.remember(feed.map(card => card.seen()), new_name, in_use: have)
   plan = Plan { have, held, version, feed, limit: device.limit }
