@@ -65,12 +65,12 @@ If a reply is lost, sync again with the same `have`. Ignore a patch whose FROM i
 - **The feed** (src/feed.stet) is the reader's highest-scoring posts, best first, and is short of the limit only if there are no more. Each is a stored post with its current count, so none has been removed, and none comes twice. Being newer or getting a reaction never lowers a score.
 - **A sync** (src/plan.stet, src/sync.stet) starts from the list that `have` names on that device, and saves the feed under the version that it sends, before it replies. It keeps the version in use, alters no other, and changes nothing outside that device. It answers 204 just when a phone that holds the named list has exactly the feed. Otherwise it sends the whole list or the patch, whichever has the smaller body. Every remembered list fits the limit.
 - **A patch** (src/patch.stet, src/update.stet), as read back from its JSON, turns the phone's list into exactly the feed, and the phone is within its limit after every step. It has no text of a post that the phone holds. It has one step for each post that left, came or has a new count, and otherwise only moves, and no larger set of posts could have been left unmoved. A whole list reads back as the feed.
-- **Every route and job** (src/state.stet) keeps these rules. A post is never edited and its id is never reused, so a copy on a phone can differ only in its count, however old it is. Only its author or a moderator removes a post. It's ranked for as long as it's stored, and its count matches its reactions. Members post only as themselves, and change only their own phones and topics, and their own reactions to a stored post. The code that removes a post lets its author or a moderator do so, and removes no other.
+- **Every route and job** (src/state.stet) keeps these rules. A post is never edited and its id is never reused, so a copy on a phone can differ only in its count, however old it is. Only its author or a moderator removes a post. It's ranked for as long as it's stored, and its count matches its reactions. A post is stored under its writer's id. Members change only their own phones and topics, and their own reactions to a stored post. The code that removes a post lets its author or a moderator do so, and removes no other.
 - **Privacy** (src/privacy.stet): adding, changing or removing someone else's phone or topics makes no difference to the phones or topics that are read for you, or to your sync's feed, versions or refusal.
 
 ### Where the proofs stop
 - They're about calls that return. That a sync finishes, and doesn't panic, is only tested.
-- They take the store's word for its tables and indexes, and trust the server library to say who is calling, and to compress and send the reply. That each handler passes on its caller is only tested.
+- They take the store's word for its tables and indexes, and trust the server library to say who is calling, and to compress and send the reply. That each handler passes on its caller, and does nothing besides calling the proved code, is only tested.
 - No one claim spans a phone's life. Each sync is proved to leave what the next one needs, if the phone follows "What a phone does" and no random version name is drawn twice.
 - The rules about ranked posts, counts and others' reactions, and that a sync leaves what the next one needs, assume `State.is_valid`. That's proved of a new server and kept by every change, but isn't checked of data that an earlier build saved.
 - The privacy proof leaves out timing, the quotas, and any trace that registering a phone, forgetting one or following a topic might leave in public data.
@@ -80,8 +80,8 @@ Every change is also tested against `State.rules` as it runs, so a bug would sav
 
 ### Only tested
 - The formula for a post's score, apart from the twelve hours for a followed topic.
-- That the other routes accept a valid request and save what was asked, such as a phone's limit, and that only the admin appoints moderators.
+- That the other routes accept a valid request and save what was asked, such as a phone's limit or a post's text and author's name, and that only the admin appoints moderators.
 - Crashes, lost replies and requests at the same time, including a removal that races a sync.
-- That no reply on any route shows an outsider, even the admin, that a member synced, changed a limit, or registered or forgot a phone, or shows another member what they follow.
+- That no reply on any route shows an outsider, even the admin, what a member follows, or that they synced, changed a limit, or registered or forgot a phone.
 
 The tests use a separate phone and a plain model of the community. test/largest.py syncs the largest feed that the limits allow, among 10,000 posts.

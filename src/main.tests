@@ -264,12 +264,12 @@ test "following a topic lifts its posts by twelve hours, for that reader alone" 
   })
 }
 
-// This runs in two worlds, and Ada acts in only one. Then Bayo and a guest try every route, and the
-// test fails if they're sent anything different.
+// This runs in two worlds, and Ada acts in only one. Then Bayo, the admin and a guest try every
+// route, and the test fails if they're sent anything different.
 test "nobody else can tell what Ada follows, or what phones she has" with scenarios {
   two_worlds.run(with_server, worlds => {
     (ada, bayo) = (set_up_customer("ada").people[0], set_up_customer("bayo").people[0])
-    outsiders = [bayo, anonymous()]
+    outsiders = [bayo, log_in("chief"), anonymous()]
     _ = worlds.secretly(owner: ada, outsiders: outsiders, () => follow(ada, ["news"]))
     _ = worlds.secretly(owner: ada, outsiders: outsiders, () => register(ada, "hidden", 5))
   })
