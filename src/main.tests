@@ -70,6 +70,28 @@ test "a member can post 120 times an hour" with scenarios {
   })
 }
 
+test "retrying a post costs none of the hour's 120, and is answered even at the limit"
+    with scenarios {
+  with_server(() => {
+    ada = sign_up("ada")
+    retrying = ada.with_header("idempotency-key", "k")
+    for _ in 0..3 { expect post(retrying, "Network dey slow") == 1 }
+    for _ in 1..120 { expect send_post(ada, "Buy my phone").status() == 201 }
+    expect send_post(ada, "Buy my phone").status() == 429
+    expect post(retrying, "Network dey slow") == 1
+  })
+}
+
+test "a restart doesn't give a member another 120 posts" with scenarios {
+  with_server(() => {
+    ada = sign_up("ada")
+    post_many(ada, 120)
+    kill()
+    start([])
+    expect send_post(ada, "Buy my phone").status() == 429
+  })
+}
+
 fn register(owner: TestClient, name: Str, limit: Int) -> Reply {
   owner.put("/devices/{name}", json.object().put("limit", limit).finish())
 }
