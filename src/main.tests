@@ -5,7 +5,9 @@ import sim
 import tasks
 import server/access_test { Customer }
 import server/request_search
-import server/scenarios { Reply, TestClient, anonymous, as_user, kill, start, stored_rows, wait }
+import server/scenarios {
+  Reply, TestClient, anonymous, as_user, kill, set_disk_fault, start, stored_rows, wait,
+}
 import server/two_worlds
 import ./community { Community }
 import ./phone { Phone }
@@ -89,6 +91,50 @@ test "a restart doesn't give a member another 120 posts" with scenarios {
     kill()
     start([])
     expect send_post(ada, "Buy my phone").status() == 429
+  })
+}
+
+type Interlude = retry | full_disk | removal | restart | pause
+
+test "only the posts that a member saved in the last hour decide whether they may post"
+    with scenarios {
+  var rng = random.new(each(1, 2, 3))
+  with_server(() => {
+    ada = sign_up("ada")
+    var saved_at = List<Moment>(), refusals = 0  // Post n is at n - 1, and its key is n.
+    for _ in 0..30 {
+      for _ in 0..=rng.below(40) {
+        id = saved_at.size + 1
+        reply = send_post(ada.with_header("idempotency-key", "{id}"), "Buy my phone")
+        if saved_at.count(time => Clock.now() - time < 1h) < 120 {
+          expect reply.status() == 201 and reply.int_at("id") == id
+          saved_at.push(Clock.now())
+        } else {
+          expect reply.status() == 429
+          refusals += 1
+        }
+      }
+
+      earlier = 1 + rng.below(saved_at.size)
+      match Interlude.all[rng.below(Interlude.all.size)] {
+        :retry =>
+          expect post(ada.with_header("idempotency-key", "{earlier}"), "Buy my phone") == earlier
+        :full_disk => {
+          set_disk_fault(:full, optional: true)
+          has_room = saved_at.count(time => Clock.now() - time < 1h) < 120
+          expect send_post(ada, "Never saved").status() == if has_room { 507 } else { 429 }
+          set_disk_fault(:ok)
+        }
+        :removal => { _ = ada.delete("/posts/{earlier}") }
+        :restart => {
+          kill()
+          start([])
+        }
+        :pause => wait(25m)
+      }
+    }
+
+    expect refusals > 0 and saved_at.size > 120
   })
 }
 
