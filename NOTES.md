@@ -19,6 +19,7 @@
 - Anyone may join, and every member can be shown every post. A post can't be edited, and a removal is final.
 - A post's text is up to 2,000 bytes, and can't be blank. A topic or a device's name is 1 to 32 lower-case letters, digits or hyphens.
 - A member may post 120 times an hour (then 429), follow 50 topics (400), and have 10,000 posts, 100,000 reactions and 20 devices (409).
+- The 120 are posts that were saved, even if they've since been removed. A retry or a refused post isn't counted, and a restart doesn't reset the count.
 - A post shows its author's sign-in name. A member may react to their own post.
 - A device has up to eight remembered versions: the one that the phone last named, and the newest others. A version that's unknown gets the whole list.
 - Lowering a device's limit forgets the versions that no longer fit. Forgetting a device forgets them all.

@@ -80,6 +80,7 @@ Every change is also tested against `State.rules` as it runs, so a bug would sav
 
 ### Only tested
 - The formula for a post's score, apart from the twelve hours for a followed topic.
+- The limit of 120 posts an hour.
 - That the other routes accept a valid request and save what was asked, such as a phone's limit or a post's text and author's name, and that only the admin appoints moderators.
 - Crashes, lost replies and requests at the same time, including a removal that races a sync.
 - That no reply on any route shows an outsider, even the admin, what a member follows, or that they synced, changed a limit, or registered or forgot a phone.

@@ -67,6 +67,10 @@ test "a member can post 120 times an hour" with scenarios {
     expect send_post(ada, "Buy my phone").status() == 429
     expect send_post(bayo, "No").status() == 201
 
+    wait(20m)
+    refused = send_post(ada, "Buy my phone")
+    expect refused.text_at("error") == "too_many" and refused.header("retry-after") == "2400"
+
     wait(2h)
     expect send_post(ada, "Buy my phone").status() == 201
   })

@@ -6,6 +6,7 @@ import server/store
 import ./card { Card, PostId, PostText }
 import ./device { Device }
 import ./ranking { Interests, Standing }
+import ./recent_posts { RecentPosts }
 import ./roles
 
 pub const max_posts_per_member = 10_000
@@ -64,6 +65,7 @@ pub type State {
 
   // By member.
   pub interests: store.Table<Text, Private<Interests>> = store.Table(),
+  pub recent_posts: store.Table<Text, RecentPosts> = store.Table(),
 }
 
 pub State is store.Tables
@@ -120,7 +122,16 @@ pub State is saved_state.Stored {
   // saved.
   fn rules(before: State, after: State, edit tx: Tx) {
     // A new table won't compile until it's listed here. Give it a rule, or write `name: _`.
-    State { posts, standings, sweeps: _, reactions, last_post_id, devices, interests } = after
+    State {
+      posts,
+      standings,
+      sweeps: _,
+      reactions,
+      last_post_id,
+      devices,
+      interests,
+      recent_posts: _,
+    } = after
 
     // Patches rely on the next two rules, since they never resend a post that a phone holds.
     ids_are_new = last_post_id >= before.last_post_id
