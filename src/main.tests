@@ -243,6 +243,29 @@ test "a phone still gets a patch after many lost replies and a restart" with sce
   })
 }
 
+test "a feed that goes back to an old list can be patched from, after a late request"
+    with scenarios {
+  with_server(() => {
+    ada = sign_up("ada")
+    post_many(ada, 30)
+    var phone = Phone(ada, limit: 30)
+    for _ in 0..8 {
+      post_many(ada, 1)
+      _ = phone.sync()
+    }
+
+    // The feed goes back to the first of those eight lists.
+    for id in 32..=38 { expect ada.delete("/posts/{id}").status() == 204 }
+
+    // The phone's first try is held up in the network, and arrives after its second.
+    first_try = copy phone
+    expect phone.sync() == :patch
+    post_many(ada, 1)
+    _ = first_try.ask()
+    expect phone.sync() == :patch
+  })
+}
+
 test "a phone's limit can rise or fall" with scenarios {
   with_server(() => {
     ada = sign_up("ada")
