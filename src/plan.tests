@@ -1,5 +1,8 @@
+import random
 import server/saved_state
 import ./device { Device }
+import ./ranking { Standing }
+import ./state { Post }
 
 test "a phone isn't current just because its unknown version has the name that's drawn next" {
   var state = State {}
@@ -8,4 +11,31 @@ test "a phone isn't current just because its unknown version has the name that's
   first = plan_sync(edit state, ada, "itel", have: "v1", new_name: "v1")
   expect first.held is none and not first.is_current()
   expect plan_sync(edit state, ada, "itel", have: first.version, new_name: "v2").is_current()
+}
+
+// The feed is one post with one of twelve counts, so it often goes back to an earlier list. A
+// request may name any version that was ever sent, as a late one would.
+test "a device keeps the last seven versions that were sent, and at most eight" (seed: u32) {
+  var state = State {}, rng = random.new(seed)
+  ada = access.writer_for(saved_state.fake_tx("ada", Moment.epoch()))
+  access.save_device(edit state, ada, "itel", Device(1))
+  state.posts.insert(1, Post { author_id: "ada", author_name: "ada", text: "hi" })
+  var sent = List<Text>()
+  for turn in 0..60 {
+    state.standings.put(1, Standing {
+      topic: "news",
+      posted_at: Moment.epoch(),
+      reactions: rng.below(12),
+    })
+
+    plan = plan_sync(edit state, ada, "itel", have: rng.choice(sent) else "", new_name: "v{turn}")
+    if not plan.is_current() {
+      sent.retain(version => version != plan.version)
+      sent.push(plan.version)
+    }
+
+    device = access.device(state, ada, "itel") else panic("it was saved")
+    expect sent.last_items(7).all(version => device.versions.has(version))
+    expect device.versions.size == min(sent.size, 8)
+  }
 }
