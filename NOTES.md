@@ -21,9 +21,9 @@
 - A member may post 120 times an hour (then 429), follow 50 topics (400), and have 10,000 posts, 100,000 reactions and 20 devices (409).
 - The 120 are posts that were saved, even if they've since been removed. A retry or a refused post isn't counted, and a restart doesn't reset the count.
 - A post shows its author's sign-in name. A member may react to their own post.
-- A device has up to eight remembered versions: the one that the phone last named, and the newest others. A version that's unknown gets the whole list.
+- A device has up to eight remembered versions: the one that the phone last named, and the others that were sent most recently. A version that's unknown gets the whole list.
 - Lowering a device's limit forgets the versions that no longer fit. Forgetting a device forgets them all.
 - "Smaller" compares the bytes of the two bodies, after gzip if the phone accepts it. A tie goes to the patch.
 - A sync ignores `Idempotency-Key`, and always answers with the feed as it is now.
-- A sync that can't save its new version, as when the disk is full, gets an error, and the phone keeps the list that it has.
+- A sync that can't save which version it's sending, as when the disk is full, gets an error, and the phone keeps the list that it has.
 - A dismissed moderator loses the right at once. The admin is a moderator too, and can't be dismissed.

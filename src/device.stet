@@ -11,7 +11,7 @@ const max_versions = 8
 
 pub type Device {
   pub readonly limit: Limit,
-  pub readonly versions: Map<Text, List<Seen>> = Map(),  // by name, oldest first
+  pub readonly versions: Map<Text, List<Seen>> = Map(),  // by name, in the order last sent
 }
   // A patch never starts from a list that's already too long for the phone.
   claim every _, posts in @versions { posts.size <= @limit }
@@ -37,6 +37,7 @@ pub fn Device.set_limit(edit self, limit: Limit) {
 }
 
 // Returns the name of the version that has `posts`, which is `new_name` unless there's one already.
+// Either way it becomes the newest, since the phone is about to hold it.
 //
 // `in_use` is the version that the phone says it holds. That one is never dropped to make room, so
 // the phone can still be sent a patch however many replies are lost.
@@ -44,7 +45,7 @@ pub fn Device.remember(edit self, take posts: List<Seen>, new_name: Str, in_use:
   require posts.size <= @limit, not @versions.has(new_name)
   proved require posts.all_distinct(seen => seen.id)
   claim @versions.get(result) == some(old posts) and @limit == old @limit
-  claim result == new_name or identical(self, old self)
+  claim result == new_name or @versions == old @versions
   claim if (old @versions).has(in_use) { @versions.has(in_use) }
 
   // A name never comes to mean another list.
@@ -52,15 +53,14 @@ pub fn Device.remember(edit self, take posts: List<Seen>, new_name: Str, in_use:
     name == new_name or (old @versions).get(name) == some(listed)
   }
 
-  for name, listed in @versions {
-    if listed == posts { return name }
-  }
-
-  if @versions.size >= max_versions {
+  version = copy (@versions.keys().first_where(name => @versions[name] == posts) else new_name)
+  if @versions.has(version) {
+    @versions.retain((name, _) => name != version)
+  } else if @versions.size >= max_versions {
     oldest = @versions.keys().first_where(name => name != in_use) else panic("there are several")
     @versions.retain((name, _) => name != oldest)
   }
 
-  @versions[new_name] = posts
-  new_name
+  @versions[version] = posts
+  version
 }

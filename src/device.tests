@@ -1,11 +1,11 @@
 fn list_of(ids: [Int]) -> List<Seen> { ids.map(id => Seen { id, reactions: 0 }) }
 
-test "a list that's sent again keeps its name" {
+test "a list that's sent again keeps its name, and becomes the newest" {
   var device = Device(3)
   expect device.remember(list_of([1, 2]), "a", in_use: "") == "a"
   expect device.remember(list_of([2, 1]), "b", in_use: "a") == "b"
   expect device.remember(list_of([1, 2]), "c", in_use: "b") == "a"
-  expect device.versions.keys() == ["a", "b"]
+  expect device.versions.keys() == ["b", "a"]
 }
 
 test "the version in use is kept, along with the latest seven others" {

@@ -87,6 +87,6 @@ pub fn plan_sync(edit state: State, viewer: Viewer, name: Str, have: Str, new_na
   held = copy device.versions.get(have)
   version = device.remember(feed.map(card => card.seen()), new_name, in_use: have)
   plan = Plan { have, held, version, feed, limit: device.limit }
-  if version == new_name { access.save_device(edit state, viewer, name, device) }
+  if not plan.is_current() { access.save_device(edit state, viewer, name, device) }
   plan
 }
