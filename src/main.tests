@@ -266,6 +266,27 @@ test "a feed that goes back to an old list can be patched from, after a late req
   })
 }
 
+test "on a full disk, only a sync that has something to save is refused" with scenarios {
+  with_server(() => {
+    ada = sign_up("ada")
+    post_many(ada, 5)
+    var phone = Phone(ada, limit: 5)
+    _ = phone.sync()
+    post_many(ada, 1)
+    _ = phone.ask()  // The reply is lost.
+
+    set_disk_fault(:full, optional: true)
+    expect phone.sync() == :patch and phone.sync() == :nothing
+    set_disk_fault(:ok)
+
+    expect ada.delete("/posts/4").status() == 204
+    set_disk_fault(:full)
+    expect phone.ask().status() == 507
+    set_disk_fault(:ok)
+    expect phone.sync() == :patch and phone.ids() == [6, 5, 3, 2, 1]
+  })
+}
+
 test "a phone's limit can rise or fall" with scenarios {
   with_server(() => {
     ada = sign_up("ada")

@@ -85,8 +85,14 @@ pub fn plan_sync(edit state: State, viewer: Viewer, name: Str, have: Str, new_na
   }
 
   held = copy device.versions.get(have)
+  saved_names = device.versions.keys()
   version = device.remember(feed.map(card => card.seen()), new_name, in_use: have)
   plan = Plan { have, held, version, feed, limit: device.limit }
-  if not plan.is_current() { access.save_device(edit state, viewer, name, device) }
+
+  // A phone that's current, or is asking again for a lost reply, costs no write.
+  if not plan.is_current() and device.versions.keys() != saved_names {
+    access.save_device(edit state, viewer, name, device)
+  }
+
   plan
 }
