@@ -576,6 +576,29 @@ test "a member can be made a moderator, whatever their name" with scenarios {
   })
 }
 
+fn join_as(name: Str) -> Reply {
+  anonymous().post("/join", json.object().put("name", name).put("password", "a long one").finish())
+}
+
+fn is_bad_name(reply: Reply) -> Bool {
+  reply.status() == 400 and reply.text_at("error") == "bad_name"
+}
+
+test "a stranger can't join under a copy of the admin's name" with scenarios {
+  with_server(() => {
+    for name in ["\u{1ecc}l\u{e1}", "Ɗanjuma", "Tunde Bakare", "ada@example.ng", "chlef"] {
+      expect join_as(name).status() == 200
+    }
+
+    // The last is another spelling of a name that's now taken.
+    for name in ["ch\u{456}ef", "ch\u{131}ef", "ｃｈｉｅｆ", "\u{1ecc}la\u{301}"] {
+      expect is_bad_name(join_as(name))
+    }
+
+    expect join_as("Chief").status() == 409
+  })
+}
+
 // The next two tests find each route by themselves, starting from the requests that are sent here.
 fn set_up_customer(name: Str) -> Customer {
   (owner, spare) = (sign_up(name), log_in(name))
