@@ -3,6 +3,7 @@ import json
 import random
 import sim
 import tasks
+import unicode
 import server/access_test { Customer }
 import server/request_search
 import server/scenarios {
@@ -596,6 +597,35 @@ test "a stranger can't join under a copy of the admin's name" with scenarios {
     }
 
     expect join_as("Chief").status() == 409
+  })
+}
+
+// Whether `c` becomes `letters` when its case is changed, or its width or style is dropped.
+fn is_form_of(c: Char, letters: Set<Text>) -> Bool {
+  forms = ["{unicode.lower_char(c)}", "{unicode.fold_char(c)}", unicode.nfkc("{c}")]
+  forms.any(form => letters.has(form)) or letters.has(unicode.lower(unicode.upper("{c}")))
+}
+
+// It tries the Latin letters and accents, every other form of an allowed letter, such as the Kelvin
+// sign, and a sample of the rest of Unicode.
+test "a new name is accepted just when each of its characters is allowed" with scenarios {
+  set_time_limit(2m)
+  listed = "à á è é ì í ò ó ù ú ń ǹ ṅ ẹ ị ọ ụ ṣ ɓ ɗ ƙ ƴ"
+  letters = Set.of("{listed} {unicode.upper(listed)}".words().map(word => copy word))
+  imitated = letters.union(Set.of(List.filled_by(26, i => "{Char(u8(97 + i))}")))
+  with_server(() => {
+    for code in 1..=0x10_ffff {
+      c = Char.of(u32(code)) else continue
+      is_latin = code < 0x370 or 0x1e00 <= code < 0x1f00
+      if not (is_latin or code % 4_999 == 0 or is_form_of(c, imitated)) { continue }
+
+      reply = join_as("{code}{c}a")
+      if (c is ' '..='~' and c != '/') or letters.has("{c}") {
+        expect reply.status() == 200
+      } else {
+        expect is_bad_name(reply)
+      }
+    }
   })
 }
 
