@@ -2,7 +2,7 @@
 
 ## Open questions
 - A ban is on one account, and anyone may join, so a banned member can come back under a new name. Is that enough to stop a flood?
-- A post of nothing but invisible characters, such as a zero-width space, isn't counted as blank. And a name can imitate another, as "chief" with a Cyrillic "i" does. Should either be refused?
+- A post of nothing but invisible characters, such as a zero-width space, isn't counted as blank. Should it be refused?
 
 ## What must always hold
 1. After my phone applies a patch to the version that it names, it shows exactly my current feed.

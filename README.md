@@ -38,6 +38,12 @@ Every route but `/join`, `/login` and `/healthz` needs a bearer token.
 | `POST /devices/:name/sync?have=VERSION` | | Brings a phone up to date. Leave out `have` the first time |
 | `PUT`, `DELETE /moderators/:name` | | Appoints or dismisses a moderator, for the admin |
 
+A new member's name is up to 64 bytes. It may hold printable ASCII other than `/`, with no space at either end, and these letters, in either case, each as a single code point:
+
+    à á è é ì í ò ó ù ú ń ǹ ṅ ẹ ị ọ ụ ṣ ɓ ɗ ƙ ƴ
+
+Any other name gets 400 `bad_name`. That keeps out "chief" with a Cyrillic "і", but no rule catches every lookalike: "chlef" can still join. Earlier members keep their names, and the admin's is the operator's choice.
+
 A post's score is the time that it was made, plus half an hour times the square root of its reactions (rounded down), plus twelve hours if the reader follows its topic. A feed is the highest scores, and a tie goes to the later post.
 
 ## What a phone does
@@ -83,6 +89,7 @@ Every change is also tested against `State.rules` as it runs, so a bug would sav
 - That a device keeps the versions that were sent most recently, and no more than eight.
 - That the JSON uses the letters shown above, is put into the reply unchanged, and is measured correctly when the smaller reply is chosen.
 - The limit of 120 posts an hour.
+- Which names may join.
 - That the other routes accept a valid request and save what was asked, such as a phone's limit or a post's text and author's name, and that only the admin appoints moderators.
 - Crashes, lost replies and requests at the same time, including a removal that races a sync.
 - That no reply on any route shows an outsider, even the admin, what a member follows, or that they synced, changed a limit, or registered or forgot a phone.

@@ -18,9 +18,23 @@ pub fn add_routes(edit router: http.Router<Text>) {
   })
 }
 
+// Both cases are listed, since some lookalikes, such as the Kelvin sign, have an ordinary lower
+// case.
+const name_letters = "àáèéìíòóùúńǹṅẹịọụṣɓɗƙƴÀÁÈÉÌÍÒÓÙÚŃǸṄẸỊỌỤṢƁƊƘƳ"
+
+// server/members has rules of its own for ASCII, such as that a name has no slash.
+fn is_name_char(c: Char) -> Bool {
+  Int(c) < 128 or name_letters.chars.any(letter => letter == c)
+}
+
 // server/members limits the rate of these two itself.
 fn join(_: Anyone<NoLimit>, request: Request) -> Response {
-  members.sign_up_by_name(request, database)
+  login = members.login_in(request, "name")
+  if not login.name.chars.all(c => is_name_char(c)) {
+    fail error.bad_request("that isn't a valid name", code: "bad_name")
+  }
+
+  members.sign_up_and_log_in(request, login, database, (_, new) => new.to_member().to_response())
 }
 
 fn log_in(_: Anyone<NoLimit>, request: Request) -> Response {

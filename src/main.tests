@@ -600,6 +600,12 @@ test "a stranger can't join under a copy of the admin's name" with scenarios {
   })
 }
 
+test "the operator may give the admin a name that a new member couldn't have" with scenarios {
+  scenarios.run(main, settings: ["ADMIN_NAME=шеф", "ADMIN_PASSWORD=шеф password"], () => {
+    expect log_in("шеф".percent_encode()).get("/devices").status() == 200
+  })
+}
+
 // Whether `c` becomes `letters` when its case is changed, or its width or style is dropped.
 fn is_form_of(c: Char, letters: Set<Text>) -> Bool {
   forms = ["{unicode.lower_char(c)}", "{unicode.fold_char(c)}", unicode.nfkc("{c}")]
