@@ -61,6 +61,26 @@ test "a post needs a member, a topic and some text" with scenarios {
   })
 }
 
+test "a post that shows nothing is refused as a space is, and any other is kept as it was sent"
+    with scenarios {
+  with_server(() => {
+    ada = sign_up("ada")
+    space = send_post(ada, " ")
+    expect space.text_at("message") == "text: can't be blank"
+    for text in ["\u{200b}", "\u{0}", "\u{feff} \u{ad}\n", "\u{3164}", "\u{2800}"] {
+      reply = send_post(ada, text)
+      expect reply.status() == 400 and reply.body == space.body
+    }
+
+    var phone = Phone(ada, limit: 1)
+    for text in ["\u{200b}hi", "\u{1f468}\u{200d}\u{1f469}\u{200d}\u{1f467}"] {
+      expect send_post(ada, text).status() == 201
+      _ = phone.sync()
+      expect phone.posts[0].text == text
+    }
+  })
+}
+
 test "a member can post 120 times an hour" with scenarios {
   with_server(() => {
     (ada, bayo) = (sign_up("ada"), sign_up("bayo"))
