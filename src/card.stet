@@ -8,6 +8,17 @@ pub type PostText = Text
   where it.size <= 2_000, "can't be over 2,000 bytes",
     not unicode.trim(it).is_empty(), "can't be blank"
 
+// Whether a text shows nothing. An earlier build saved such posts, and they have to go on being
+// read, so this is a rule for new posts and not part of PostText.
+pub fn is_blank(text: Str) -> Bool { text.chars.all(c => is_invisible(c)) }
+
+fn is_invisible(c: Char) -> Bool {
+  c.is_space()
+    or unicode.category(c) is :control
+    or unicode.is_default_ignorable(c)
+    or c == '\u{2800}'  // a Braille cell with no dots
+}
+
 pub type Topic = Text where is_slug(it), "must be 1 to 32 lower-case letters, digits or hyphens"
 
 pub fn is_slug(text: Str) -> Bool {

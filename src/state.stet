@@ -3,7 +3,7 @@
 import server/private_rows { Private }
 import server/saved_state { Tx }
 import server/store
-import ./card { Card, PostId, PostText }
+import ./card { Card, is_blank, PostId, PostText }
 import ./device { Device }
 import ./ranking { Interests, Standing }
 import ./recent_posts { RecentPosts }
@@ -156,6 +156,10 @@ pub State is saved_state.Stored {
     true_author = posts.all_new_values(before.posts, post => post.author_id, id => id == tx.user_id)
     kept_true_author = tx.keeps_rule("a post's author is the member who wrote it", true_author)
     proved require kept_true_author
+
+    not_blank = posts.all_new_values(before.posts, post => post.text, text => not is_blank(text))
+    kept_not_blank = tx.keeps_rule("a new post isn't blank", not_blank)
+    proved require kept_not_blank
 
     removed_by_right = posts.all_old_rows(before.posts, post => {
       post.author_id == tx.user_id or tx.role >= roles.moderator

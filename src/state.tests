@@ -66,6 +66,21 @@ test "a post's author is the member who wrote it" {
   expect not is_allowed("bayo", state => add_post(edit state, "ada"))
 }
 
+test "a new post isn't blank, but one that's already stored can be reacted to or removed" {
+  blank = Post { ..post_by("ada"), text: "\u{200b}" }
+  expect not is_allowed("ada", state => {
+    add_post(edit state, "ada")
+    state.posts.put(3, blank)
+  })
+
+  is_removal = each(true, false)
+  expect is_allowed_after(state => state.posts.put(2, blank), "ada", roles.member, state => {
+    if not is_removal { return add_reaction(edit state, "ada") }
+    state.posts.remove(2)
+    state.standings.remove(2)
+  })
+}
+
 test "a member has at most 10,000 posts" {
   expect is_allowed("ada", state => for _ in 1..10_000 { add_post(edit state, "ada") })
   expect not is_allowed("ada", state => for _ in 1..10_001 { add_post(edit state, "ada") })
