@@ -2,7 +2,6 @@
 
 ## Open questions
 - A ban is on one account, and anyone may join, so a banned member can come back under a new name. Is that enough to stop a flood?
-- A post of nothing but invisible characters, such as a zero-width space, isn't counted as blank. Should it be refused?
 
 ## What must always hold
 1. After my phone applies a patch to the version that it names, it shows exactly my current feed.
@@ -18,7 +17,8 @@
 ## Other rules
 - Anyone may join, and every member can be shown every post. A post can't be edited, and a removal is final.
 - An account can't be deleted. One address may sign up 600 members an hour.
-- A post's text is up to 2,000 bytes, and can't be blank. A topic or a device's name is 1 to 32 lower-case letters, digits or hyphens.
+- A post's text is up to 2,000 bytes, is kept exactly as it was sent, and can't be blank. It's blank if each character is white space, a control character, a Unicode Default_Ignorable_Code_Point or U+2800. A blank post that's already stored stays until it's removed.
+- A topic or a device's name is 1 to 32 lower-case letters, digits or hyphens.
 - A member may post 120 times an hour (then 429), follow 50 topics (400), and have 10,000 posts, 100,000 reactions and 20 devices (409).
 - The 120 are posts that were saved, even if they've since been removed. A retry or a refused post isn't counted, and a restart doesn't reset the count.
 - A token lasts 30 days from its login. A member has up to 20, and another login ends the least recently used.

@@ -1,8 +1,9 @@
 // The routes for posts.
+import error
 import json { Json }
 import server/http { Created, Reply, Request, Response, SignedIn }
 import server/verbs { Verbs }
-import ./card { PostId, PostText, Topic }
+import ./card { is_blank, PostId, PostText, Topic }
 import ./ranking { Standing }
 import ./recent_posts { RecentPosts }
 import ./state { database, Post }
@@ -14,6 +15,11 @@ data Posted is Json { id: PostId }
 
 fn create(caller: SignedIn<Text>, request: Request, new: NewPost) -> Response {
   database.write(request, caller, (state, tx) => {
+    // This is inside the write, so that a retry of a post that was saved still gets its reply.
+    if is_blank(new.text) {
+      fail error.with_field(error.bad_request("can't be blank"), "text")
+    }
+
     var recent = state.recent_posts.get(tx.user_id) else RecentPosts()
     recent.add(tx.now)
     state.recent_posts.put(tx.user_id, recent)

@@ -70,8 +70,9 @@ class Phone:
 def write_posts(author, is_long):
     token, rng = join(f"author{author}"), random.Random(author)
     for i in range(POSTS_EACH):
-        # JSON takes six bytes for each of these, and they compress badly.
-        text = "".join(rng.choices("\x01\x02\x03\x04\x05\x06", k=TEXT_BYTES)) if is_long else "hi"
+        # JSON takes six bytes for each of these, and they compress badly. Alone they'd be blank.
+        controls = "\x01\x02\x03\x04\x05\x06"
+        text = "".join(rng.choices(controls, k=TEXT_BYTES - 1)) + "!" if is_long else "hi"
         call(token, "POST", "/posts", {"topic": f"topic-{i % TOPICS}", "text": text})
 
 
