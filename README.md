@@ -37,6 +37,7 @@ Every route but `/join`, `/login` and `/healthz` needs a bearer token.
 | `GET /devices`, `DELETE /devices/:name` | | Lists your phones, or forgets one |
 | `POST /devices/:name/sync?have=VERSION` | | Brings a phone up to date. Leave out `have` the first time |
 | `PUT`, `DELETE /moderators/:name` | | Appoints or dismisses a moderator, for the admin |
+| `PUT`, `DELETE /bans/:name` | | Bans a member or lifts the ban, for a moderator. A banned member's new posts and reactions get 403 |
 
 A new member's name is up to 64 bytes. It may hold printable ASCII other than `/`, with no space at either end, and these letters, in either case, each as a single code point:
 

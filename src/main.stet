@@ -12,6 +12,7 @@ import server/private_rows
 import server/saved_state
 import ./access
 import ./accounts
+import ./bans
 import ./devices
 import ./posts
 import ./privacy
@@ -27,6 +28,7 @@ claim never uses private_rows.read_as except [access.viewer_for, access.writer_f
 
 fn add_routes(edit router: http.Router<Text>) {
   accounts.add_routes(edit router)
+  bans.add_routes(edit router)
   devices.add_routes(edit router)
   posts.add_routes(edit router)
   reactions.add_routes(edit router)

@@ -655,6 +655,103 @@ test "a new name is accepted just when each of its characters is allowed" with s
   })
 }
 
+fn ban(caller: TestClient, name: Str) -> Reply { caller.put("/bans/{name.percent_encode()}", "") }
+
+fn lift_ban(caller: TestClient, name: Str) -> Reply {
+  caller.delete("/bans/{name.percent_encode()}")
+}
+
+fn sign_up_moderator(name: Str) -> TestClient {
+  moderator = sign_up(name)
+  expect log_in("chief").put("/moderators/{name}", "").status() == 204
+  moderator
+}
+
+test "a banned member can't post or react, and can do everything else" with scenarios {
+  with_server(() => {
+    (ada, bayo) = (sign_up("ada"), sign_up("bayo"))
+    retrying = bayo.with_header("idempotency-key", "k")
+    expect post(ada, "Light don come") == 1 and post(retrying, "Buy my phone") == 2
+    expect react(bayo, 1).status() == 204
+    musa = sign_up_moderator("musa")
+    for _ in 0..2 { expect ban(musa, "bayo").status() == 204 }
+
+    expect send_post(bayo, "Buy my other phone").status() == 403
+    for id in [2, 1, 99] { expect react(bayo, id).status() == 403 }
+    retry = send_post(retrying, "Buy my phone")
+    expect retry.status() == 201 and retry.int_at("id") == 2
+
+    var phone = Phone(bayo, limit: 10)
+    _ = phone.sync()
+    expect phone.posts.map(shown => (shown.id, shown.reactions)) == [(1, 1), (2, 0)]
+    expect follow(bayo, ["news"]).status() == 204
+    expect bayo.delete("/posts/1/reaction").status() == 204
+    expect bayo.delete("/posts/2").status() == 204
+    expect post(ada, "Peace at last") == 3
+  })
+}
+
+test "a ban lasts through a restart and a new login, until a moderator lifts it" with scenarios {
+  with_server(() => {
+    _ = sign_up("bayo")
+    chief = log_in("chief")
+    expect ban(chief, "bayo").status() == 204
+    kill()
+    start([])
+    bayo = log_in("bayo")
+    expect send_post(bayo, "Buy my phone").status() == 403
+    expect lift_ban(bayo, "bayo").status() == 403
+    for _ in 0..2 { expect lift_ban(chief, "bayo").status() == 204 }
+    expect post(bayo, "Sorry") == 1
+  })
+}
+
+test "only a moderator can ban, and only an ordinary member can be banned" with scenarios {
+  with_server(() => {
+    (ada, _) = (sign_up("ada"), sign_up("bayo"))
+    (musa, chief) = (sign_up_moderator("musa"), log_in("chief"))
+    for name in ["bayo", "nobody"] {
+      expect ban(ada, name).status() == 403 and lift_ban(ada, name).status() == 403
+    }
+
+    expect ban(musa, "nobody").status() == 404 and lift_ban(musa, "nobody").status() == 404
+    for name in ["chief", "musa"] {
+      expect ban(musa, name).status() == 403 and ban(chief, name).status() == 403
+      expect lift_ban(musa, name).status() == 204
+    }
+
+    expect chief.delete("/moderators/musa").status() == 204
+    expect ban(musa, "bayo").status() == 403
+  })
+}
+
+test "no choice of name lets a member escape a ban" with scenarios {
+  with_server(() => {
+    chief = log_in("chief")
+    punctuation =
+      List.filled_by(95, i => "{Char(u8(32 + i))}").filter(c => c != "/" and not c[0].is_letter())
+    odd_names = ["ada@example.ng", "Ọlá", "...", "%2F", "%2e%2e", "%00"]
+    for name in punctuation.map(c => "a{c}b") + odd_names.map(odd => copy odd) {
+      member = as_user("member").with_login(join_as(name))
+      expect ban(chief, unicode.upper(name)).status() == 204
+      expect send_post(member, "Buy my phone").status() == 403
+    }
+  })
+}
+
+test "a ban that can't be saved isn't confirmed, and can be sent again" with scenarios {
+  with_server(() => {
+    (bayo, musa) = (sign_up("bayo"), sign_up_moderator("musa"))
+    set_disk_fault(:full)  // This leaves no room even for the store's reserve.
+    expect ban(musa, "bayo").status() == 507
+    set_disk_fault(:ok)
+    wait(5s)
+    expect post(bayo, "Buy my phone") == 1
+    expect ban(musa, "bayo").status() == 204
+    expect send_post(bayo, "Buy my phone").status() == 403
+  })
+}
+
 // The next two tests find each route by themselves, starting from the requests that are sent here.
 fn set_up_customer(name: Str) -> Customer {
   (owner, spare) = (sign_up(name), log_in(name))
@@ -665,7 +762,7 @@ fn set_up_customer(name: Str) -> Customer {
   Customer {
     people: [owner],
     staff: [log_in("chief")],
-    staff_only: ["/moderators/*"],
+    staff_only: ["/moderators/*", "/bans/*"],
     leavers: [(spare, spare.new_request("POST", "/logout", ""))],
   }
 }

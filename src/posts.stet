@@ -3,6 +3,7 @@ import error
 import json { Json }
 import server/http { Created, Reply, Request, Response, SignedIn }
 import server/verbs { Verbs }
+import ./bans
 import ./card { is_blank, PostId, PostText, Topic }
 import ./ranking { Standing }
 import ./recent_posts { RecentPosts }
@@ -20,6 +21,7 @@ fn create(caller: SignedIn<Text>, request: Request, new: NewPost) -> Response {
       fail error.with_field(error.bad_request("can't be blank"), "text")
     }
 
+    bans.refuse_if_banned(state, tx)
     var recent = state.recent_posts.get(tx.user_id) else RecentPosts()
     recent.add(tx.now)
     state.recent_posts.put(tx.user_id, recent)

@@ -2,6 +2,7 @@
 import error
 import server/http { Request, Response, SignedIn }
 import server/verbs { Verbs }
+import ./bans
 import ./card { PostId }
 import ./ranking { Standing }
 import ./state { database, Reaction }
@@ -13,6 +14,7 @@ pub fn add_routes(edit router: http.Router<Text>) {
 
 fn react(caller: SignedIn<Text>, request: Request, id: PostId) -> Response {
   database.write(request, caller, (state, tx) => {
+    bans.refuse_if_banned(state, tx)
     standing = error.found(state.standings.get(id))
     if not state.reactions.has((id, tx.user_id)) {
       state.reactions.insert((id, tx.user_id), Reaction {})

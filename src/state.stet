@@ -48,6 +48,8 @@ pub SweepIndexes is store.Indexes<PostId, Sweep> {
   fn add_keys(edit self, _id: PostId, sweep: Sweep) { @due.add(sweep.due) }
 }
 
+pub data Ban {}
+
 pub type State {
   pub posts: store.Table<PostId, Post, store.InMemory, PostIndexes> = store.Table(),
   pub standings: store.Table<PostId, Standing, store.InMemory, StandingIndexes> = store.Table(),
@@ -66,6 +68,7 @@ pub type State {
   // By member.
   pub interests: store.Table<Text, Private<Interests>> = store.Table(),
   pub recent_posts: store.Table<Text, RecentPosts> = store.Table(),
+  pub bans: store.Table<Text, Ban> = store.Table(),
 }
 
 pub State is store.Tables
@@ -131,6 +134,7 @@ pub State is saved_state.Stored {
       devices,
       interests,
       recent_posts: _,
+      bans,
     } = after
 
     // Patches rely on the next two rules, since they never resend a post that a phone holds.
@@ -220,6 +224,23 @@ pub State is saved_state.Stored {
     kept_only_own_interests =
       tx.keeps_rule("a member can change only their own topics", only_own_interests)
     proved require kept_only_own_interests
+
+    banned_add_nothing = posts.all_new_values(
+      before.posts,
+      post => post.author_id,
+      id => not before.bans.has(id),
+    )
+      and reactions.all_changes(before.reactions, ((_, member), _, new_row) => {
+        new_row is none or not before.bans.has(member)
+      })
+
+    kept_banned_add_nothing =
+      tx.keeps_rule("a banned member adds no post and no reaction", banned_add_nothing)
+    proved require kept_banned_add_nothing
+
+    banned_by_right = bans.all_changes(before.bans, (_, _, _) => tx.role >= roles.moderator)
+    kept_banned_by_right = tx.keeps_rule("only a moderator can ban or lift a ban", banned_by_right)
+    proved require kept_banned_by_right
 
     if not tx.skips_proof {
       proved require if before.is_valid() { after.is_valid() }

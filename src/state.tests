@@ -151,3 +151,28 @@ test "only its author or a moderator can remove a post" {
 
   expect allowed == (member == "ada" or role != roles.member)
 }
+
+test "a banned member adds no post and no reaction" {
+  banned = each("ada", "bayo")
+  is_post = each(true, false)
+  allowed = is_allowed_after(
+    state => state.bans.put(banned, Ban {}),
+    "bayo",
+    roles.member,
+    state => {
+      if is_post { add_post(edit state, "bayo") } else { add_reaction(edit state, "bayo") }
+    },
+  )
+
+  expect allowed == (banned != "bayo")
+}
+
+test "only a moderator can ban or lift a ban" {
+  (member, role) = (each("ada", "bayo", ""), each(roles.member, roles.moderator, roles.admin))
+  is_lift = each(true, false)
+  allowed = is_allowed_after(state => state.bans.put("bayo", Ban {}), member, role, state => {
+    if is_lift { state.bans.remove("bayo") } else { state.bans.put("chidi", Ban {}) }
+  })
+
+  expect allowed == (role != roles.member)
+}
