@@ -3,6 +3,7 @@ import error
 import server/http { Anyone, NoLimit, Request, Response, SignedIn, Staff }
 import server/members
 import server/verbs { Verbs }
+import ./bans
 import ./roles
 import ./state { database }
 
@@ -54,9 +55,10 @@ fn dismiss(admin: Staff<Text>, request: Request, name: Str) -> Response {
 }
 
 fn set_role(admin: Staff<Text>, request: Request, name: Str, role: Int) -> Response {
-  database.write(request, admin, (_, tx) => {
+  database.write(request, admin, (state, tx) => {
     member = error.found(tx.members.any_by_name(name))
     members.set_role(edit tx, member.id, role, members.as_staff(admin), database)
+    if role >= roles.moderator { bans.set_banned(edit state, tx, member.id, false) }
     http.empty(204)
   })
 }

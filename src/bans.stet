@@ -30,7 +30,7 @@ fn lift(by: HasRole<Text, roles.moderator>, request: Request, name: Str) -> Resp
   })
 }
 
-fn set_banned(edit state: State, tx: Tx, member_id: Str, is_banned: Bool) {
+pub fn set_banned(edit state: State, tx: Tx, member_id: Str, is_banned: Bool) {
   // A moderator is never refused, and no other member's ban changes.
   claim succeeds == (tx.role >= roles.moderator)
   claim if succeeds { (state.bans.row(member_id) is not none) == is_banned }

@@ -725,6 +725,32 @@ test "only a moderator can ban, and only an ordinary member can be banned" with 
   })
 }
 
+test "appointing a banned member lifts the ban, and dismissing one doesn't" with scenarios {
+  with_server(() => {
+    ada = sign_up("ada")
+    (musa, chief) = (sign_up_moderator("musa"), log_in("chief"))
+    expect ban(musa, "ada").status() == 204
+    expect chief.delete("/moderators/ada").status() == 204
+    expect send_post(ada, "Let me in").status() == 403
+
+    expect chief.put("/moderators/ada", "").status() == 204
+    expect chief.delete("/moderators/ada").status() == 204
+    expect send_post(ada, "Thank you").status() == 201
+  })
+}
+
+test "a member who is banned and appointed at the same time ends up free to post" with scenarios {
+  with_server(() => {
+    ada = sign_up("ada")
+    (musa, chief) = (sign_up_moderator("musa"), log_in("chief"))
+    replies = simulate(only: [], () => tasks.map_index(2, i => {
+      if i == 0 { ban(musa, "ada") } else { chief.put("/moderators/ada", "") }
+    }))
+
+    expect replies[1].status() == 204 and send_post(ada, "Thank you").status() == 201
+  })
+}
+
 test "no choice of name lets a member escape a ban" with scenarios {
   with_server(() => {
     chief = log_in("chief")
