@@ -3,7 +3,11 @@ import ./phone { Shown }
 
 pub data Written { shown: Shown, posted_at: Moment, reactors: Set<Text> = Set() }
 
-pub data Community { posts: Map<Int, Written> = Map(), followed: Map<Text, Text> = Map() }
+pub data Community {
+  posts: Map<Int, Written> = Map(),
+  followed: Map<Text, Text> = Map(),
+  banned: Set<Text> = Set(),
+}
 
 pub fn Community.post(edit self, id: Int, author: Str, topic: Str, text: Str, now: Moment) {
   shown = Shown { id, reactions: 0, author, topic, time: now.seconds(), text }
@@ -18,6 +22,10 @@ pub fn Community.set_reaction(edit self, id: Int, member: Str, is_on: Bool) -> B
   if is_on { written.reactors.add(member) } else { _ = written.reactors.swap_remove(member) }
   written.shown.reactions = written.reactors.size
   true
+}
+
+pub fn Community.set_banned(edit self, member: Str, is_banned: Bool) {
+  if is_banned { @banned.add(member) } else { _ = @banned.swap_remove(member) }
 }
 
 pub fn Community.follow(edit self, reader: Str, topic: Str) { @followed[reader] = topic }

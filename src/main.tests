@@ -547,12 +547,16 @@ test "through a busy day, each phone shows what a plain model says it should" wi
     var phones = people.map(person => Phone(person, limit: 8))
     phones[0].owner = people[0].with_header("accept-encoding", "gzip")
     var model = Community {}, last_id = 0, patches = 0
-    for turn in 0..600 {
+    for turn in 0..800 {
       who = rng.below(names.size)
       topic = subjects[rng.below(subjects.size)]
       recent_id = last_id - rng.below(12)
-      match rng.below(20) {
+      is_banned = model.banned.has(names[who])
+      match rng.below(21) {
+        0..=3 if is_banned => expect send_post(people[who], "Turn {turn}", topic).status() == 403
         0..=3 => {
+          // The model reads the clock a few milliseconds after the server, in the same second.
+          if Clock.now().ms() % 1_000 > 950 { wait(50ms) }
           last_id = post(people[who], "Turn {turn}", topic)
           model.post(last_id, names[who], topic, "Turn {turn}", Clock.now())
         }
@@ -563,8 +567,12 @@ test "through a busy day, each phone shows what a plain model says it should" wi
             "/posts/{recent_id}/reaction",
             "",
           )
-          expect reply.status()
-            == if model.set_reaction(recent_id, names[who], is_on) { 204 } else { 404 }
+          if is_on and is_banned {
+            expect reply.status() == 403
+          } else {
+            expect reply.status()
+              == if model.set_reaction(recent_id, names[who], is_on) { 204 } else { 404 }
+          }
         }
         10 => expect chief.delete("/posts/{recent_id}").status()
           == if model.remove(recent_id) { 204 } else { 404 }
@@ -575,6 +583,12 @@ test "through a busy day, each phone shows what a plain model says it should" wi
         12 => phones[who].set_limit(1 + rng.below(15))
         13 => wait(1m * rng.below(90))
         14 => { _ = phones[who].ask() }  // The reply is lost.
+        15 => {
+          is_on = rng.below(3) == 0
+          reply = if is_on { ban(chief, names[who]) } else { lift_ban(chief, names[who]) }
+          expect reply.status() == 204
+          model.set_banned(names[who], is_on)
+        }
         else => {
           edit phone = phones[who]
           reply = phone.ask()
@@ -775,6 +789,36 @@ test "a ban that can't be saved isn't confirmed, and can be sent again" with sce
     expect post(bayo, "Buy my phone") == 1
     expect ban(musa, "bayo").status() == 204
     expect send_post(bayo, "Buy my phone").status() == 403
+  })
+}
+
+test "whatever fails, nothing that a member sends is saved after their ban is confirmed"
+    with scenarios {
+  with_server(() => {
+    (bayo, chief) = (sign_up("bayo"), log_in("chief"))
+    _ = post(chief, "Welcome")
+    var phone = Phone(chief, limit: 5)
+
+    // The admin looks at the feed as soon as the ban is answered, while Bayo's requests race it.
+    replies = simulate(() => tasks.map_index(3, i => {
+      var received = List<Reply>()
+      received.push(match i {
+        0 => send_post(bayo, "Buy my phone")
+        1 => react(bayo, 1)
+        else => ban(chief, "bayo")
+      })
+
+      if i == 2 { received.push(phone.ask()) }
+      received
+    }))
+
+    (banned, seen) = (replies[2][0], replies[2][1])
+    if banned.end is :status(204) {
+      expect send_post(bayo, "Buy my phone").status() == 403 and react(bayo, 1).status() == 403
+      if seen.end is :status(200) {
+        expect phone.receive(seen) == :whole and phone.sync() == :nothing
+      }
+    }
   })
 }
 
