@@ -70,7 +70,7 @@ If a reply is lost, sync again with the same `have`. Ignore a patch whose FROM i
 ## How sure it is
 ### Proved
 - **The feed** (src/feed.stet) is the reader's highest-scoring posts, best first, and is short of the limit only if there are no more. Each is a stored post with its current count, so none has been removed, and none comes twice. Being newer or getting a reaction never lowers a score.
-- **A sync** (src/plan.stet, src/sync.stet) starts from the list that `have` names on that device, and saves the feed under the version that it sends, before it replies. It keeps the version in use, and may forget others but never alters one. It changes nothing outside that device. It answers 204 just when a phone that holds the named list has exactly the feed. Otherwise it sends the whole list or the patch, whichever has the smaller body. Every remembered list fits the limit.
+- **A sync** (src/plan.stet, src/sync.stet) starts from the list that `have` names on that device, and saves the feed under the version that it sends, before it replies. It keeps the version in use, and may forget others but never alters one. It changes nothing outside that device. It answers 204 just when a phone that holds the named list has exactly the feed. Otherwise it sends the whole list or the patch, whichever has the smaller body, and the patch if they tie. Every remembered list fits the limit.
 - **A patch** (src/patch.stet, src/update.stet), as read back from its JSON, turns the phone's list into exactly the feed, and the phone is within its limit after every step. It has no text of a post that the phone holds. It has one step for each post that left, came or has a new count, and otherwise only moves, and no larger set of posts could have been left unmoved. A whole list reads back as the feed.
 - **Every route and job** (src/state.stet) keeps these rules. A post is never edited and its id is never reused, so a copy on a phone can differ only in its count, however old it is. Only its author or a moderator removes a post. It's ranked for as long as it's stored, and its count matches its reactions. A post is stored under its writer's id, and a new one isn't blank. Members change only their own phones and topics, and their own reactions to a stored post. The code that removes a post lets its author or a moderator do so, and removes no other.
 - **Privacy** (src/privacy.stet): adding, changing or removing someone else's phone or topics makes no difference to the phones or topics that are read for you, or to your sync's feed, versions or refusal.

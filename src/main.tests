@@ -229,6 +229,27 @@ test "the whole list is sent when it's smaller than the patch" with scenarios {
   })
 }
 
+test "the patch is sent when it ties with the whole list, but not when it's a byte more"
+    with scenarios {
+  is_tie = each(true, false)
+  with_server(() => {
+    ada = sign_up("ada")
+    for text in ["x", "x", "x", if is_tie { "Good market" } else { "Bad market" }] {
+      _ = post(ada, text)
+    }
+
+    var phone = Phone(ada, limit: 4)
+    _ = phone.sync()
+    for _ in 0..3 { _ = post(ada, "x") }
+
+    reply = phone.ask()
+    whole = Phone { ..phone, version: "" }.ask()
+    size = if is_tie { 269 } else { 268 }
+    expect reply.bytes().size == size and whole.bytes().size == size
+    expect phone.receive(reply) == if is_tie { :patch } else { :whole }
+  })
+}
+
 test "a version that isn't this device's gets the whole list" with scenarios {
   with_server(() => {
     (ada, bayo) = (sign_up("ada"), sign_up("bayo"))

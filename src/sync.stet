@@ -51,7 +51,7 @@ fn reply_to(request: Request, plan: Plan) -> Response {
           and body == patch_json(plan.have, held, plan.version, plan.feed, plan.limit)))
   }
 
-  // It's no larger than either of those, as they'd be sent.
+  // It's no larger than either of those, as they'd be sent, and a tie goes to the patch.
   claim plan.is_current() or any as_sent(_, body) returned sent {
     body == whole_json(plan.version, plan.feed) and body_size(result) <= body_size(sent)
   }
@@ -59,7 +59,7 @@ fn reply_to(request: Request, plan: Plan) -> Response {
   claim plan.is_current() or plan.held is none or any as_sent(_, body) returned sent {
     plan.held is some(held)
       and body == patch_json(plan.have, held, plan.version, plan.feed, plan.limit)
-      and body_size(result) <= body_size(sent)
+      and (identical(result, sent) or body_size(result) < body_size(sent))
   }
 
   // Both are compressed, or not, as this phone asked.
@@ -87,6 +87,7 @@ fn new_version_name() -> Text { codec.base64_url(Random.bytes(8)) }
 
 fn smaller(take patch: Response, take whole: Response) -> Response {
   claim identical(result, old patch) or identical(result, old whole)
+  claim identical(result, old patch) or body_size(result) < body_size(old patch)
   claim body_size(result) <= body_size(old patch) and body_size(result) <= body_size(old whole)
 
   if body_size(whole) < body_size(patch) { whole } else { patch }
