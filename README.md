@@ -73,6 +73,7 @@ If a reply is lost, sync again with the same `have`. Ignore a patch whose FROM i
 - **A sync** (src/plan.stet, src/sync.stet) starts from the list that `have` names on that device, and saves the feed under the version that it sends, before it replies. It keeps the version in use, and may forget others but never alters one. It changes nothing outside that device. It answers 204 just when a phone that holds the named list has exactly the feed. Otherwise it sends the whole list or the patch, whichever has the smaller body, and the patch if they tie. Every remembered list fits the limit.
 - **A patch** (src/patch.stet, src/update.stet), as read back from its JSON, turns the phone's list into exactly the feed, and the phone is within its limit after every step. It has no text of a post that the phone holds. It has one step for each post that left, came or has a new count, and otherwise only moves, and no larger set of posts could have been left unmoved. A whole list reads back as the feed.
 - **Every route and job** (src/state.stet) keeps these rules. A post is never edited and its id is never reused, so a copy on a phone can differ only in its count, however old it is. Only its author or a moderator removes a post. It's ranked for as long as it's stored, and its count matches its reactions. A post is stored under its writer's id, and a new one isn't blank. Members change only their own phones and topics, and their own reactions to a stored post. The code that removes a post lets its author or a moderator do so, and removes no other.
+- **Bans** (src/state.stet, src/bans.stet): no route or job adds a post or a reaction for a member whose ban is stored, and only a moderator's change can add or remove a ban. The code that sets a ban lets any moderator do so, and changes nobody else's.
 - **Privacy** (src/privacy.stet): adding, changing or removing someone else's phone or topics makes no difference to the phones or topics that are read for you, or to your sync's feed, versions or refusal.
 
 ### Where the proofs stop
@@ -92,7 +93,9 @@ Every change is also tested against `State.rules` as it runs, so a bug would sav
 - The limit of 120 posts an hour.
 - Which names may join, and which characters count as blank.
 - That the other routes accept a valid request and save what was asked, such as a phone's limit or a post's text and author's name, and that only the admin appoints moderators.
-- Crashes, lost replies and requests at the same time, including a removal that races a sync.
+- That a ban falls on the member who was named and never on a moderator, that an appointment lifts it, and that a banned member can still do everything else.
+- That version names are long enough not to repeat, among 20,000.
+- Crashes, lost replies and requests at the same time, including a removal that races a sync, and a ban that races a post.
 - That no reply on any route shows an outsider, even the admin, what a member follows, or that they synced, changed a limit, or registered or forgot a phone.
 
-The tests use a separate phone and a plain model of the community. test/largest.py syncs the largest feed that the limits allow, among 10,000 posts.
+The tests use a separate phone and a plain model of the community. test/largest.py syncs the largest feed that the limits allow, among 10,000 posts. test/upgrade.py opens data that an earlier build saved.
