@@ -1,18 +1,21 @@
 # Notes
 
 ## Open questions
-- A ban is on one account, and anyone may join, so a banned member can come back under a new name. Is that enough to stop a flood?
+None.
 
 ## What must always hold
-1. After my phone applies a patch to the version that it names, it shows exactly my current feed.
+1. After my phone applies a patch to the version that it names, it shows exactly my current feed, cut to my preview.
 2. My phone never holds more posts than its limit, even partway through a patch.
-3. A patch never makes me pay again for the text of a post that my phone holds.
+3. A patch never resends a byte of text that my phone holds, whatever my preview was or is.
 4. A patch moves as few posts as it can, so the unmoved ones needn't be next to each other, and it has no other step that it doesn't need.
 5. I'm never sent a patch when the whole list would be smaller.
 6. A removed post is gone from my phone at its next successful sync, and only its author or a moderator can remove it.
-7. Nobody else can see or change my phones, or the topics that I follow.
+7. Nobody else can see or change my phones, their limits and previews, or the topics that I follow.
 8. Once a ban is confirmed, that member adds no post and no reaction until it's lifted, and only a moderator can ban or lift a ban.
 9. Data that an earlier build saved still opens, with every member and post as it was.
+10. After any successful sync, each text on my phone is within my preview, and that text followed by its rest is exactly the post.
+11. I'm never sent a list or a patch that's larger than my `max`.
+12. If nothing changes after a sync is refused, the same sync with `max` set to the quoted cost succeeds, with exactly that many bytes. However often it's refused, the version that it named can still be patched.
 
 ## Other rules
 - Anyone may join, and every member can be shown every post. A post can't be edited, and a removal is final.
@@ -23,12 +26,15 @@
 - The 120 are posts that were saved, even if they've since been removed. A retry or a refused post isn't counted, and a restart doesn't reset the count.
 - A token lasts 30 days from its login. A member has up to 20, and another login ends the least recently used.
 - A post shows its author's sign-in name, even if that's an email address. A member may react to their own post.
-- A device has up to eight remembered versions: the one that the phone last named, and the others that were sent most recently. A version that's unknown gets the whole list.
-- Lowering a device's limit forgets the versions that no longer fit. Forgetting a device forgets them all.
+- A device has up to eight remembered versions: the one that the phone last named, and the others that were sent or quoted most recently. A quoted one is kept since its name affects the size after gzip. A version that's unknown gets the whole list.
+- Lowering a device's limit forgets the versions that no longer fit, but changing its preview forgets none. Forgetting a device forgets them all.
 - "Smaller" compares the bytes of the two bodies, after gzip if the phone accepts it. A tie goes to the patch.
 - A sync ignores `Idempotency-Key`, and always answers with the feed as it is now.
-- A sync that can't save which version it's sending, as when the disk is full (507), gets an error, and the phone keeps the list that it has, even a removed post.
+- A sync that can't save which version it's sending or quoting, as when the disk is full (507), gets an error. After that or a 412, the phone keeps the list that it has, even a removed post.
+- A `preview` of null, or an empty `max` or `from`, gets 400. A `max` may have any number of digits.
+- A busy server doesn't compress a reply of over 256 KB, so its cost can differ from a quote that was given when the load was different. It's still never sent if it's over `max`.
 - A dismissed moderator loses the right at once. The admin is a moderator too, and can't be dismissed.
 - A moderator or the admin can't be banned. Appointing a banned member lifts the ban, and dismissing a member changes no ban.
+- A ban is on one account, and its owner may join again under a new name.
 - A ban lasts through any restart, and covers every token. It stops only new posts and reactions, and earlier ones stay.
 - A banned member's retry, under the `Idempotency-Key` of a post or a reaction that was saved, gets its first reply. A post that's invalid anyway gets its 400. Otherwise the ban's 403 comes before a 404, a 409 or a 429.
