@@ -18,6 +18,7 @@ import ./posts
 import ./privacy
 import ./reactions
 import ./removals
+import ./rest
 import ./roles
 import ./state { database }
 import ./sync
@@ -33,6 +34,7 @@ fn add_routes(edit router: http.Router<Text>) {
   posts.add_routes(edit router)
   reactions.add_routes(edit router)
   removals.add_routes(edit router)
+  rest.add_routes(edit router)
   sync.add_routes(edit router)
   topics.add_routes(edit router)
   router.health("/healthz", () => true)

@@ -1,4 +1,5 @@
 // These tests run the real server on a simulated network, disk and clock.
+import gzip
 import json
 import random
 import sim
@@ -843,6 +844,58 @@ test "whatever fails, nothing that a member sends is saved after their ban is co
   })
 }
 
+const light = "Light don come for Surulere since morning"
+const fuel = "Fuel don reach now ₦900 per litre"
+const eagles = "Eagles win the match"
+
+// Returns Ada, who has written posts 1 to 3.
+fn post_the_news() -> TestClient {
+  ada = sign_up("ada")
+  for text in [light, fuel, eagles] { _ = post(ada, text) }
+  ada
+}
+
+test "any member can read a post from any character on, until it's removed" with scenarios {
+  with_server(() => {
+    (ada, bayo) = (post_the_news(), sign_up("bayo"))
+    var phone = Phone(ada, limit: 3)
+    _ = phone.sync()
+    expect ban(log_in("chief"), "bayo").status() == 204
+    for reader in [ada, bayo] {
+      expect reader.get("/posts/2/text?from=19").body == `{"t":"₦900 per litre"}`
+    }
+
+    expect ada.get("/posts/2/text").text_at("t") == fuel
+    expect ada.get("/posts/2/text?from=35").body == `{"t":""}`
+    for from in ["20", "21", "36", "-1", "abc", "", "1.5", "9".repeat(30)] {
+      expect ada.get("/posts/2/text?from={from}").status() == 400
+    }
+
+    expect ada.get("/posts/99/text").status() == 404
+    expect anonymous().get("/posts/2/text").status() == 401
+    expect phone.sync() == :nothing
+
+    expect ada.delete("/posts/2").status() == 204
+    expect ada.get("/posts/2/text?from=19").status() == 404
+  })
+}
+
+test "the rest of a post is compressed as a sync would be" with scenarios {
+  with_server(() => {
+    ada = sign_up("ada")
+    _ = post(ada, "a".repeat(2_000))
+    zipping = ada.with_header("accept-encoding", "gzip")
+    (plain, zipped) = (ada.get("/posts/1/text?from=20"), zipping.get("/posts/1/text?from=20"))
+    expect plain.text_at("t") == "a".repeat(1_980)
+    expect zipped.header("content-encoding") == "gzip"
+    expect gzip.decompress(zipped.bytes(), 1 << 20) == plain.bytes()
+    expect zipping.get("/posts/1/text?from=1999").body == `{"t":"a"}`
+
+    // A cache mustn't go on showing a post that has been removed.
+    expect plain.header("cache-control") == "no-store"
+  })
+}
+
 // The next two tests find each route by themselves, starting from the requests that are sent here.
 fn set_up_customer(name: Str) -> Customer {
   (owner, spare) = (sign_up(name), log_in(name))
@@ -863,6 +916,7 @@ test "each route keeps members apart" with scenarios {
   access_test.run(with_server, set_up_customer, [
     :shared_reply("POST /devices/:name/sync"),
     :shared("/posts/:id/reaction"),
+    :shared("/posts/:id/text"),
   ])
 }
 

@@ -1,0 +1,32 @@
+// The route for the rest of a post, which a phone shows but doesn't store.
+import error
+import json { Json }
+import server/compression
+import server/http { Request, Response, SignedIn }
+import server/verbs { Verbs }
+import ./card { PostId }
+import ./state { database, State }
+
+pub fn add_routes(edit router: http.Router<Text>) { router.read("GET /posts/:id/text", show) }
+
+data Wanted is http.Query { from: Int = 0 }
+data Rest { text: Text }
+Rest is Json { text as "t" }
+
+fn show(_: SignedIn<Text>, request: Request, id: PostId, wanted: Wanted) -> Response {
+  text = database.read(request, state => text_from(state, id, wanted.from))
+  var response = http.json_of(200, Rest { text })
+  compression.gzip(request, edit response)
+  response
+}
+
+fn text_from(state: State, id: PostId, from: Int) -> Text {
+  claim succeeds == (state.posts.row(id) is some(post) and post.text.is_boundary(from))
+  claim if succeeds {
+    state.posts.row(id) is some(post) and result == post.text[from..]
+  }
+
+  post = error.found(state.posts.get(id))
+  post.text.slice(from, post.text.size)
+    else fail error.with_field(error.bad_request("must be at a character or at the end"), "from")
+}
