@@ -25,7 +25,15 @@ pub fn is_slug(text: Str) -> Bool {
   1 <= text.size <= 32 and text.bytes.all(byte => byte is 'a'..='z' | '0'..='9' | '-')
 }
 
-pub data Card { id: PostId, reactions: Size, author: Text, topic: Text, time: Int, text: Text }
+pub data Card {
+  id: PostId,
+  reactions: Size,
+  author: Text,
+  topic: Text,
+  time: Int,
+  text: Text,
+  left_out: Size = 0,  // how many bytes of the post come after `text`
+}
 
 // Readers pay for every byte, so each name is one letter. `time` is in seconds since 1970.
 pub Card is Json {
@@ -35,12 +43,14 @@ pub Card is Json {
   topic as "o"
   time as "w"
   text as "t"
+  left_out as "x"
+  omits_defaults = true
 }
 
 // What the service remembers of a Card that it sent. The rest of a post never changes.
-pub data Seen { id: PostId, reactions: Size }
+pub data Seen { id: PostId, reactions: Size, left_out: Size = 0 }
 
-pub fn Card.seen(self) -> Seen { Seen { id: @id, reactions: @reactions } }
+pub fn Card.seen(self) -> Seen { Seen { id: @id, reactions: @reactions, left_out: @left_out } }
 
 pub fn has_no_repeats(ids: [PostId]) -> Bool {
   every i in 0..ids.size {

@@ -8,13 +8,19 @@ import ./step { after_step, replay, replay_joined, replay_with_more_room, Step, 
 part proofs/patch
 
 // `phone` is a list of posts that the service remembers as `held`. Since posts aren't edited, one
-// that's still in the feed differs from it only in its count.
+// that's still in the feed differs from it only in its count, and in where its text is cut.
 pub spec fn is_remembered_as(phone: [Card], held: [Seen], feed: [Card]) -> Bool {
   phone.size == held.size and every i in 0..held.size {
-    phone[i].id == held[i].id and phone[i].reactions == held[i].reactions and every card in feed {
-      if card.id == held[i].id { card == Card { ..phone[i], reactions: card.reactions } }
+    phone[i].seen() == held[i] and every card in feed {
+      if card.id == held[i].id { is_same_post(phone[i], card) }
     }
   }
+}
+
+spec fn is_same_post(a: Card, b: Card) -> Bool {
+  b == Card { ..a, reactions: b.reactions, text: b.text, left_out: b.left_out }
+    and a.text.size + a.left_out == b.text.size + b.left_out
+    and (a.text.bytes.is_prefix_of(b.text.bytes) or b.text.bytes.is_prefix_of(a.text.bytes))
 }
 
 // The ranks of the held posts that are still in the feed, in the order that the phone has them.
@@ -30,10 +36,32 @@ spec fn has_new_count(seen: Seen, feed: [Card]) -> Bool {
   any card in feed { card.id == seen.id and card.reactions != seen.reactions }
 }
 
+spec fn bytes_added(step: Step) -> Int {
+  if step is :extend(_, text) { text.size } else { 0 }
+}
+
+spec fn bytes_lacking(seen: Seen, feed: [Card]) -> Int {
+  rank = feed.find_where(card => card.id == seen.id) else return 0
+  max(seen.left_out - feed[rank].left_out, 0)
+}
+
+spec fn has_new_cut(seen: Seen, feed: [Card]) -> Bool {
+  any card in feed { card.id == seen.id and card.left_out != seen.left_out }
+}
+
+// Where a held text is shorter than the feed's, it ends between two of that one's characters.
+fn is_cut_cleanly(seen: Seen, feed: [Card]) -> Bool {
+  feed.all(card => {
+    lacking = seen.left_out - card.left_out
+    card.id != seen.id or lacking <= 0 or card.text.is_boundary(card.text.size - lacking)
+  })
+}
+
 // Every removal comes before any insert, which is what keeps the phone within `limit`.
 pub fn steps_between(held: [Seen], feed: [Card], limit: Size) -> List<Step> {
   require held.size <= limit, feed.size <= limit
   require has_no_repeats(held.map(seen => seen.id)), has_no_repeats(feed.map(card => card.id))
+  require every seen in held { is_cut_cleanly(seen, feed) }
 
   claim never panics
 
@@ -42,17 +70,22 @@ pub fn steps_between(held: [Seen], feed: [Card], limit: Size) -> List<Step> {
     if is_remembered_as(phone, held, feed) { replay(phone, result, limit) == some(feed) }
   }
 
-  // Only an insert has text, and it's never of a post that the phone has.
+  // An insert is never of a post that the phone has. The only other step with text is an extend,
+  // and all of those together have just as many bytes as the phone's texts lack.
+  claim result.sum(step => bytes_added(step)) == held.sum(seen => bytes_lacking(seen, feed))
   claim every step in result {
     if step is :insert(_, card) {
       every seen in held { seen.id != card.id }
     }
   }
 
-  // There's one step for each post that has left, has a new count or has come, and none to spare.
+  // There's one step for each post that has left, has a new count, is cut elsewhere or has come,
+  // and none to spare.
   claim result.count(step => step is :remove(_)) == held.count(seen => has_left(seen, feed))
   claim result.count(step => step is :recount(_, _))
     == held.count(seen => has_new_count(seen, feed))
+  claim result.count(step => step is :extend(_, _) | :keep(_, _))
+    == held.count(seen => has_new_cut(seen, feed))
   claim result.count(step => step is :insert(_, _))
     == feed.size - held.count(seen => not has_left(seen, feed))
 
@@ -63,7 +96,7 @@ pub fn steps_between(held: [Seen], feed: [Card], limit: Size) -> List<Step> {
     }
   }
 
-  (first, ranks) = remove_and_recount(held, feed)
+  (first, ranks) = remove_and_update(held, feed)
   second = move_and_insert(ranks, feed)
   prove every phone: [Card] {
     if is_remembered_as(phone, held, feed) { replay(phone, first + second, limit) == some(feed) }
@@ -77,17 +110,21 @@ pub fn steps_between(held: [Seen], feed: [Card], limit: Size) -> List<Step> {
 }
 
 // Returns the steps, and the ranks of the posts that they leave.
-fn remove_and_recount(held: [Seen], feed: [Card]) -> (List<Step>, List<Size>) {
+fn remove_and_update(held: [Seen], feed: [Card]) -> (List<Step>, List<Size>) {
   proved require held.all_distinct(seen => seen.id), feed.all_distinct(card => card.id)
+  proved require every seen in held { is_cut_cleanly(seen, feed) }
   claim result.1 == ranks_kept(held, feed) and are_ranks(result.1, feed.size)
   claim every rank in 0..feed.size {
     result.1.has(rank) == held.any(seen => seen.id == feed[rank].id)
   }
 
-  claim every step in result.0 { step is :remove(_) | :recount(_, _) }
+  claim every step in result.0 { step is not :move(_, _) | :insert(_, _) }
   claim result.0.count(step => step is :remove(_)) == held.count(seen => has_left(seen, feed))
   claim result.0.count(step => step is :recount(_, _))
     == held.count(seen => has_new_count(seen, feed))
+  claim result.0.count(step => step is :extend(_, _) | :keep(_, _))
+    == held.count(seen => has_new_cut(seen, feed))
+  claim result.0.sum(step => bytes_added(step)) == held.sum(seen => bytes_lacking(seen, feed))
   claim result.1.size == held.count(seen => not has_left(seen, feed))
   claim every phone: [Card] {
     if is_remembered_as(phone, held, feed) {
@@ -112,12 +149,23 @@ fn remove_and_recount(held: [Seen], feed: [Card]) -> (List<Step>, List<Size>) {
       some(rank) => {
         reactions = feed[rank].reactions
         if reactions != seen.reactions { steps.push(:recount(ranks.size, reactions)) }
+        if feed[rank].left_out != seen.left_out { steps.push(recut(ranks.size, seen, feed[rank])) }
         ranks.push(rank)
       }
     }
   }
 
   (steps, ranks)
+}
+
+// The step that turns the text that was sent as `seen` into `card`'s.
+fn recut(at: Size, seen: Seen, card: Card) -> Step {
+  lacking = seen.left_out - card.left_out
+  if lacking > 0 {
+    :extend(at, card.text[card.text.size - lacking..])
+  } else {
+    :keep(at, card.text.size)
+  }
 }
 
 // Leaves a longest run alone. Going down the feed, it puts each other post just below the one that

@@ -1,5 +1,5 @@
 import random
-import ./samples { card_for, cards_for, feed_of, Sample }
+import ./samples { card_for, cards_for, feed_of, Sample, with_start_of }
 
 fn steps_for(before: [Card], after: [Card]) -> List<Step> {
   steps_between(before.map(card => card.seen()), after, max(before.size, after.size))
@@ -15,6 +15,12 @@ expect steps_for_ids([1, 2, 3], [1, 3]) == [:remove(1)]
 expect steps_for_ids([1, 2, 3, 4], [2, 3, 4, 1]) == [:move(0, 3)]
 expect steps_for_ids([1, 2, 3, 4], [4, 1, 2, 3]) == [:move(3, 0)]
 expect steps_for([card_for(1)], [card_for(1, reactions: 7)]) == [:recount(0, 7)]
+
+fn price(chars: Int) -> Card { with_start_of(card_for(1), "now ₦900", chars) }
+
+expect steps_for([price(4)], [price(4)]) == []
+expect steps_for([price(4)], [price(6)]) == [:extend(0, "₦9")]
+expect steps_for([price(8)], [price(5)]) == [:keep(0, 7)]
 
 // A full phone makes room first.
 expect steps_for_ids([3, 2, 1], [4, 3, 2]) == [:remove(2), :insert(0, card_for(4))]
@@ -35,7 +41,7 @@ fn most_in_order(before: [Card], after: [Card]) -> Int {
 }
 
 fn check_patch(before: [Card], after: [Card]) {
-  var phone = copy before, moves = 0
+  var phone = copy before, moves = 0, recut_ids = List<Int>()
   for step in steps_for(before, after) {
     match step {
       :remove(at) => {
@@ -45,6 +51,18 @@ fn check_patch(before: [Card], after: [Card]) {
       :recount(at, reactions) => {
         expect phone[at].reactions != reactions
         phone[at].reactions = reactions
+      }
+      :extend(at, text) => {
+        expect not text.is_empty()
+        phone[at].text += text
+        phone[at].left_out -= text.size
+        recut_ids.push(phone[at].id)
+      }
+      :keep(at, bytes) => {
+        expect bytes < phone[at].text.size
+        phone[at].left_out += phone[at].text.size - bytes
+        phone[at].text.truncate(bytes)
+        recut_ids.push(phone[at].id)
       }
       :move(from, to) => {
         moved = phone.remove(from)
@@ -61,6 +79,7 @@ fn check_patch(before: [Card], after: [Card]) {
   }
 
   expect phone == after
+  expect has_no_repeats(recut_ids) and recut_ids.all(id => after.any(card => card.id == id))
   kept = before.count(held => after.any(card => card.id == held.id))
   expect moves == kept - most_in_order(before, after)
 }

@@ -6,22 +6,39 @@ import ./card { Card }
 pub type Step =
   | remove(at: Size)
   | recount(at: Size, reactions: Size)
+  | extend(at: Size, text: Text)
+  | keep(at: Size, bytes: Size)
   | move(from: Size, to: Size)  // `to` is where the post ends up.
   | insert(at: Size, card: Card)
 
 pub Step is Json {
   remove as "r"
   recount as "c"
+  extend as "e"
+  keep as "k"
   move as "m"
   insert as "i"
 }
 
-// What a phone holds after one step, or none if the step names a position that isn't there.
+// What a phone holds after one step, or none if the step names a position that isn't there, adds
+// more text than was left out, or splits a character.
 pub spec fn after_step(cards: [Card], step: Step) -> [Card]? {
   match step {
     :remove(at) if at < cards.size => cards.without(at)
     :recount(at, reactions) if at < cards.size =>
       cards.with_item_at(at, Card { ..cards[at], reactions })
+    :extend(at, text) if at < cards.size and text.size <= cards[at].left_out => cards.with_item_at(
+      at,
+      Card { ..cards[at], text: cards[at].text + text, left_out: cards[at].left_out - text.size },
+    )
+    :keep(at, bytes) if at < cards.size and cards[at].text.is_boundary(bytes) => cards.with_item_at(
+      at,
+      Card {
+        ..cards[at],
+        text: cards[at].text[..bytes],
+        left_out: cards[at].left_out + cards[at].text.size - bytes,
+      },
+    )
     :move(from, to) if from < cards.size and to < cards.size =>
       with_inserted(cards.without(from), to, cards[from])
     :insert(at, card) if at <= cards.size => with_inserted(cards, at, card)

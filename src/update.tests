@@ -1,5 +1,5 @@
 // Phones in the field read these exact forms.
-import ./samples { card_for, cards_for }
+import ./samples { card_for, cards_for, with_start_of }
 
 expect whole_json("v1", []) == `{"whole":["v1",[]]}`
 
@@ -12,4 +12,14 @@ test "a patch has each kind of step, and only the new post's text" {
   inserted = `{"i":5,"n":0,"a":"ada","o":"news","w":0,"t":"text of 5."}`
   expect patch_json("v1", held, "v2", feed, 4)
     == `{"patch":["v1","v2",[{"r":0},{"c":[1,9]},{"i":[0,` + inserted + `]},{"m":[1,3]}]]}`
+}
+
+test "a text that was cut says how much is left out, and can be extended or shortened" {
+  (short, long) =
+    (with_start_of(card_for(1), "now ₦900", 3), with_start_of(card_for(1), "now ₦900", 5))
+  expect whole_json("v1", [short])
+    == `{"whole":["v1",[{"i":1,"n":0,"a":"ada","o":"news","w":0,"t":"now","x":7}]]}`
+  expect patch_json("v1", [short.seen()], "v2", [long], 1)
+    == `{"patch":["v1","v2",[{"e":[0," ₦"]}]]}`
+  expect patch_json("v2", [long.seen()], "v1", [short], 1) == `{"patch":["v2","v1",[{"k":[0,3]}]]}`
 }
