@@ -1,4 +1,4 @@
-// What the service knows about one phone: its limit, and the lists that it may be holding.
+// What the service knows about one phone: its settings, and the lists that it may be holding.
 import server/store
 import ./card { is_slug, Seen }
 
@@ -7,10 +7,14 @@ pub type DeviceName = Text where is_slug(it)
 // How many posts a phone can hold.
 pub type Limit = Int where 1 <= it <= 200
 
+// How many bytes of each text a phone takes.
+pub type Preview = Int where 20 <= it <= 2_000
+
 const max_versions = 8
 
 pub type Device {
   pub readonly limit: Limit,
+  pub preview: Preview? = none,                          // none for whole texts
   pub readonly versions: Map<Text, List<Seen>> = Map(),  // by name, in the order last sent
 }
   // A patch never starts from a list that's already too long for the phone.
@@ -22,7 +26,7 @@ pub fn Device.new(limit: Limit) -> Device { Device { limit } }
 
 // Forgets the versions that no longer fit, so a phone that names one gets a whole list.
 pub fn Device.set_limit(edit self, limit: Limit) {
-  claim @limit == limit
+  claim @limit == limit and @preview == old @preview
   claim every name: Text {
     @versions.get(name)
       == if (old @versions).get(name) is some(posts) and posts.size <= limit {
@@ -44,7 +48,9 @@ pub fn Device.set_limit(edit self, limit: Limit) {
 pub fn Device.remember(edit self, take posts: List<Seen>, new_name: Str, in_use: Str) -> Text {
   require posts.size <= @limit, not @versions.has(new_name)
   proved require posts.all_distinct(seen => seen.id)
-  claim @versions.get(result) == some(old posts) and @limit == old @limit
+  claim @versions.get(result) == some(old posts)
+    and @limit == old @limit
+    and @preview == old @preview
   claim result == new_name or @versions == old @versions
   claim if (old @versions).has(in_use) { @versions.has(in_use) }
 

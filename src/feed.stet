@@ -1,6 +1,6 @@
 // Chooses the posts that a reader should see.
 import ./card { Card, PostId, Topic }
-import ./device { Limit }
+import ./device { Limit, Preview }
 import ./ranking { followed_boost, Interests, Standing }
 import ./state { State }
 
@@ -20,6 +20,15 @@ pub spec fn is_feed(feed: [Card], state: State, interests: Interests, limit: Int
     }
 }
 
+// `card` has the longest start of its post that fits in `preview` and splits no character.
+pub spec fn is_cut_to(card: Card, preview: Preview?, state: State) -> Bool {
+  state.posts.row(card.id) is some(post) and match preview {
+    none => card.text == post.text
+    some(bytes) => card.text.size <= bytes
+      and every end in card.text.size + 1..=bytes { not post.text.is_boundary(end) }
+  }
+}
+
 // Post `a` has the higher score for this reader, or it's a tie and `a` is the later post.
 pub spec fn outranks(state: State, interests: Interests, a: PostId, b: PostId) -> Bool {
   state.standings.row(a) is some(first)
@@ -34,14 +43,20 @@ pub spec fn score_for(interests: Interests, standing: Standing) -> Int {
 
 // Following a topic only lifts posts, and lifts all of that topic's alike. So it's enough to read
 // from the top of each followed topic, and from the top of all the posts.
-pub fn current_feed(state: State, interests: Interests, limit: Limit) -> List<Card> {
+pub fn current_feed(
+  state: State,
+  interests: Interests,
+  limit: Limit,
+  preview: Preview?,
+) -> List<Card> {
   claim is_feed(result, state, interests, limit)
+  claim every card in result { is_cut_to(card, preview, state) }
 
   // Whatever the ranking is, a reader is never shown a removed post, or one post twice.
   claim every card in result { state.posts.row(card.id) is not none }
   claim result.all_distinct(card => card.id)
 
-  best_entries(state, interests, limit).map(((_, id)) => card_for(state, id))
+  best_entries(state, interests, limit).map(((_, id)) => card_for(state, id, preview))
 }
 
 // A post with its score for one reader, in microseconds.
@@ -183,17 +198,19 @@ fn keep(edit best: List<Entry>, entry: Entry, limit: Limit) {
   best.truncate(limit)
 }
 
-fn card_for(state: State, id: PostId) -> Card {
-  claim result.id == id and state.stores(result)
+fn card_for(state: State, id: PostId, preview: Preview?) -> Card {
+  claim result.id == id and state.stores(result) and is_cut_to(result, preview, state)
 
   post = state.posts.get(id) else panic("a ranked post is stored")
   standing = state.standings.get(id) else panic("a post is ranked")
+  text = post.text.first_bytes(preview else post.text.size)
   Card {
     id,
     reactions: standing.reactions,
     author: post.author_name,
     topic: standing.topic,
     time: standing.posted_at.seconds(),
-    text: post.text,
+    text,
+    left_out: post.text.size - text.size,
   }
 }

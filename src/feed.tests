@@ -23,7 +23,7 @@ fn check_feed(drawn: [Drawn], followed: [Subject], limit: Limit) {
 
   interests = Interests { topics: Subject.all.filter(s => followed.has(s)).map(s => Topic(s.name)) }
   expected = scored.sorted().reversed().first_items(limit).map(((_, id)) => id)
-  expect current_feed(state, interests, limit).map(card => card.id) == expected
+  expect current_feed(state, interests, limit, none).map(card => card.id) == expected
 }
 
 test "a feed is the top of all the posts, sorted by the reader's scores" (

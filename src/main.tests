@@ -855,10 +855,102 @@ fn post_the_news() -> TestClient {
   ada
 }
 
+// The text of each post on the phone, and how many bytes are left out of it.
+fn texts_on(phone: Phone) -> List<(Text, Int)> {
+  phone.posts.map(shown => (shown.text, shown.left_out))
+}
+
+const cut_to_20: List<(Text, Int)> = [
+  (eagles, 0),
+  ("Fuel don reach now ", 16),
+  ("Light don come for S", 21),
+]
+
+test "a phone with a preview gets the start of each text, and the owner's others get all of it"
+    with scenarios {
+  with_server(() => {
+    ada = post_the_news()
+    var itel = Phone(ada, limit: 3, preview: 20), tecno = Phone(ada, limit: 3, name: "tecno")
+    (cut, whole) = (itel.ask(), tecno.ask())
+    expect cut.bytes().size == 271 and itel.receive(cut) == :whole and texts_on(itel) == cut_to_20
+    expect whole.bytes().size == 294 and tecno.receive(whole) == :whole
+    expect texts_on(tecno) == [(eagles, 0), (fuel, 0), (light, 0)]
+    expect ada.get("/devices").body
+      == `{"devices":[{"name":"itel","limit":3,"preview":20},{"name":"tecno","limit":3}]}`
+
+    for preview in ["19", "2001", `"20"`, "20.5", "null"] {
+      expect ada.put("/devices/itel", `{"limit":1,"preview":` + preview + "}").status() == 400
+    }
+
+    expect itel.sync() == :nothing
+    itel.set_preview(2_000)
+    expect itel.sync() == :patch and itel.posts == tecno.posts
+  })
+}
+
+// Syncs, and returns the JSON of the patch's steps.
+fn sync_steps(edit phone: Phone) -> Text {
+  reply = phone.ask()
+  expect phone.receive(reply) == :patch
+  reply.json_at("patch.2")
+}
+
+test "a new preview costs one step for each text that changes" with scenarios {
+  with_server(() => {
+    ada = post_the_news()
+    var phone = Phone(ada, limit: 3, preview: 20)
+    _ = phone.sync()
+    phone.set_preview(21)
+    expect sync_steps(edit phone) == `[{"e":[2,"u"]}]`
+
+    phone.set_preview(none)
+    expect ada.get("/devices").body == `{"devices":[{"name":"itel","limit":3}]}`
+    expect sync_steps(edit phone) == `[{"e":[1,"₦900 per litre"]},{"e":[2,"rulere since morning"]}]`
+    expect texts_on(phone) == [(eagles, 0), (fuel, 0), (light, 0)]
+
+    phone.set_preview(41)
+    expect phone.sync() == :nothing
+    phone.set_preview(20)
+    expect sync_steps(edit phone) == `[{"k":[1,19]},{"k":[2,20]}]` and texts_on(phone) == cut_to_20
+  })
+}
+
+test "a patch starts from the texts that the phone holds, after a lost reply and a restart"
+    with scenarios {
+  with_server(() => {
+    var phone = Phone(post_the_news(), limit: 3, preview: 20)
+    _ = phone.sync()
+    phone.set_preview(30)
+    _ = phone.ask()  // The reply is lost.
+    phone.set_preview(22)
+    _ = react(sign_up("bayo"), 1)
+    kill()
+    start([])
+
+    expect sync_steps(edit phone) == `[{"e":[1,"₦"]},{"c":[2,1]},{"e":[2,"ur"]},{"m":[2,0]}]`
+    expect texts_on(phone)
+      == [("Light don come for Sur", 19), (eagles, 0), ("Fuel don reach now ₦", 13)]
+    expect phone.posts[0].reactions == 1
+  })
+}
+
+test "a preview may be blank, and may end inside what a reader sees as one letter" with scenarios {
+  with_server(() => {
+    ada = sign_up("ada")
+    (spaces, letters) = (" ".repeat(20), "a".repeat(19))
+    texts = ["{spaces}hi", "{letters}e\u{301}", "{letters}🌍"]
+    for text in reverse texts { _ = post(ada, text) }
+    var phone = Phone(ada, limit: 3, preview: 20)
+    _ = phone.sync()
+    expect texts_on(phone) == [(spaces, 2), ("{letters}e", 2), (letters, 4)]
+    for at, text in texts { expect phone.read_on(at) == text }
+  })
+}
+
 test "any member can read a post from any character on, until it's removed" with scenarios {
   with_server(() => {
     (ada, bayo) = (post_the_news(), sign_up("bayo"))
-    var phone = Phone(ada, limit: 3)
+    var phone = Phone(ada, limit: 3, preview: 20)
     _ = phone.sync()
     expect ban(log_in("chief"), "bayo").status() == 204
     for reader in [ada, bayo] {

@@ -3,7 +3,15 @@ import gzip
 import json
 import server/scenarios { Reply, TestClient }
 
-pub data Shown { id: Int, reactions: Int, author: Text, topic: Text, time: Int, text: Text }
+pub data Shown {
+  id: Int,
+  reactions: Int,
+  author: Text,
+  topic: Text,
+  time: Int,
+  text: Text,
+  left_out: Int = 0,
+}
 
 pub type Received = nothing | whole | patch
 
@@ -11,20 +19,38 @@ pub data Phone {
   owner: TestClient,
   name: Text,
   limit: Int,
+  preview: Int? = none,
   version: Text = "",
   posts: List<Shown> = [],
 }
 
 // Registers the phone too.
-pub fn Phone.new(owner: TestClient, limit: Int, name: Str = "itel") -> Phone {
-  var phone = Phone { owner, name, limit }
+pub fn Phone.new(owner: TestClient, limit: Int, name: Str = "itel", preview: Int? = none) -> Phone {
+  var phone = Phone { owner, name, limit, preview }
   phone.set_limit(limit)
   phone
 }
 
 pub fn Phone.set_limit(edit self, limit: Int) {
-  expect @owner.put("/devices/{@name}", json.object().put("limit", limit).finish()).status() == 204
   @limit = limit
+  @register()
+}
+
+pub fn Phone.set_preview(edit self, preview: Int?) {
+  @preview = preview
+  @register()
+}
+
+fn Phone.register(self) {
+  var settings = json.object().put("limit", @limit)
+  if @preview is some(bytes) { settings = settings.put("preview", bytes) }
+  expect @owner.put("/devices/{@name}", settings.finish()).status() == 204
+}
+
+// The post at `at`, once the reader has asked for the rest of it.
+pub fn Phone.read_on(self, at: Int) -> Text {
+  post = @posts[at]
+  post.text + @owner.get("/posts/{post.id}/text?from={post.text.size}").text_at("t")
 }
 
 pub fn Phone.ids(self) -> List<Int> { @posts.map(post => post.id) }
@@ -51,11 +77,22 @@ fn Phone.apply(edit self, body: Str) -> Received {
 
   expect update.at("patch").item(0).text() == @version
   held = @ids()
+  var recut = Set<Int>()
   for step in update.at("patch").item(2).items() {
     if step.at("r").opt_int() is some(at) {
       @posts.remove(at)
     } else if step.at("c").item(0).opt_int() is some(at) {
       @posts[at].reactions = step.at("c").item(1).int()
+    } else if step.at("e").item(0).opt_int() is some(at) {
+      added = step.at("e").item(1).text()
+      expect not added.is_empty() and recut.add(@posts[at].id)
+      @posts[at].text += added
+      @posts[at].left_out -= added.size
+    } else if step.at("k").item(0).opt_int() is some(at) {
+      bytes = step.at("k").item(1).int()
+      expect bytes < @posts[at].text.size and recut.add(@posts[at].id)
+      @posts[at].left_out += @posts[at].text.size - bytes
+      @posts[at].text.truncate(bytes)
     } else if step.at("m").item(0).opt_int() is some(from) {
       moved = @posts.remove(from)
       @insert(step.at("m").item(1).int(), moved)
@@ -83,5 +120,6 @@ fn shown_in(post: json.Node) -> Shown {
     topic: post.at("o").text(),
     time: post.at("w").int(),
     text: post.at("t").text(),
+    left_out: post.at("x").opt_int(min: 1) else 0,
   }
 }

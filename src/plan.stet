@@ -3,7 +3,7 @@ import error
 import ./access { Viewer }
 import ./card { Card, Seen }
 import ./device { Limit }
-import ./feed { current_feed, is_feed }
+import ./feed { current_feed, is_cut_to, is_feed }
 import ./patch { is_remembered_as }
 import ./state { State }
 
@@ -17,10 +17,12 @@ pub fn Plan.is_current(self) -> Bool {
   @held == some(@feed.map(card => card.seen()))
 }
 
-// `list` has the ids and counts of `cards`, in order.
+// `list` has the ids, counts and cuts of `cards`, in order.
 pub spec fn is_list_of(list: [Seen], cards: [Card]) -> Bool {
   list.size == cards.size and every i in 0..list.size {
-    list[i].id == cards[i].id and list[i].reactions == cards[i].reactions
+    list[i].id == cards[i].id
+      and list[i].reactions == cards[i].reactions
+      and list[i].left_out == cards[i].left_out
   }
 }
 
@@ -39,6 +41,7 @@ pub fn plan_sync(edit state: State, viewer: Viewer, name: Str, have: Str, new_na
       and result.held == was.versions.get(have)
       and result.limit == was.limit
       and is_feed(result.feed, old state, access.interests(old state, viewer), was.limit)
+      and every card in result.feed { is_cut_to(card, was.preview, old state) }
   }
 
   // A phone that holds that list meets the condition of `patch_json`'s claim. And if it's told that
@@ -62,6 +65,7 @@ pub fn plan_sync(edit state: State, viewer: Viewer, name: Str, have: Str, new_na
   claim if access.device(old state, viewer, name) is some(was) {
     access.device(state, viewer, name) is some(now)
       and now.limit == was.limit
+      and now.preview == was.preview
       and (if was.versions.has(have) {
         now.versions.get(have) == was.versions.get(have)
       } else {
@@ -77,7 +81,7 @@ pub fn plan_sync(edit state: State, viewer: Viewer, name: Str, have: Str, new_na
   claim state.devices.differs_only_at((old state).devices, (viewer.id(), name))
 
   var device = error.found(access.device(state, viewer, name))
-  feed = current_feed(state, access.interests(state, viewer), device.limit)
+  feed = current_feed(state, access.interests(state, viewer), device.limit, device.preview)
 
   // The next sync relies on this, and stating it here keeps the proof quick.
   prove if state.is_valid() {

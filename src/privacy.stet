@@ -9,8 +9,8 @@ import ./plan { Plan, plan_sync }
 import ./ranking { Interests }
 import ./state { State }
 
-// Any change to one of a member's private rows. A sync and a new limit both replace a device's row,
-// and none removes it.
+// Any change to one of a member's private rows. A sync and new settings both replace a device's
+// row, and none removes it.
 pub type Secret = device(name: Text, row: Private<Device>?) | interests(row: Private<Interests>?)
 
 fn change(edit state: State, owner: Str, secret: Secret) {

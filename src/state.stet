@@ -75,12 +75,14 @@ pub State is store.Tables
 
 pub const database = saved_state.Database<State>.new()
 
-// `card` is a stored post, just as it is now.
+// `card` is a stored post, just as it is now, though it may have only the start of the text.
 pub spec fn State.stores(self, card: Card) -> Bool {
   @posts.row(card.id) is some(post)
     and @standings.row(card.id) is some(standing)
     and card.author == post.author_name
-    and card.text == post.text
+    and card.text.bytes.is_prefix_of(post.text.bytes)
+    and post.text.is_boundary(card.text.size)
+    and card.text.size + card.left_out == post.text.size
     and card.topic == standing.topic
     and card.time == standing.posted_at.seconds()
     and card.reactions == standing.reactions
