@@ -30,12 +30,19 @@ pub fn Community.set_banned(edit self, member: Str, is_banned: Bool) {
 
 pub fn Community.follow(edit self, reader: Str, topic: Str) { @followed[reader] = topic }
 
-pub fn Community.feed(self, reader: Str, limit: Int) -> List<Shown> {
+pub fn Community.feed(self, reader: Str, limit: Int, preview: Int?) -> List<Shown> {
   ranked = @posts.values().sorted_by(written => {
     half_hours = written.reactors.size.isqrt()
       + if @followed.get(reader) == written.shown.topic { 24 } else { 0 }
     (written.posted_at + 30m * half_hours, written.shown.id)
   })
 
-  ranked.reversed().first_items(limit).map(written => written.shown)
+  ranked.reversed().first_items(limit).map(written => cut(written.shown, preview))
+}
+
+fn cut(whole: Shown, preview: Int?) -> Shown {
+  var shown = copy whole
+  while preview is some(bytes) and shown.text.size > bytes { _ = shown.text.pop() }
+  shown.left_out = whole.text.size - shown.text.size
+  shown
 }

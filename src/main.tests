@@ -434,11 +434,11 @@ test "nobody else can tell what Ada follows, or what phones she has" with scenar
   })
 }
 
-type PhoneSecret = first_sync | later_sync | new_limit | forgotten | last_allowed
+type PhoneSecret = first_sync | later_sync | new_limit | new_preview | forgotten | last_allowed
 
 // Bayo's phone has the same name as Ada's, and he knows her versions. Each secret has a run of its
 // own, since forgetting a phone would hide the others.
-test "nobody else can tell that Ada synced, changed a limit or forgot a phone" with scenarios {
+test "nobody else can tell that Ada synced, changed a setting or forgot a phone" with scenarios {
   set_time_limit(2m)
   secret = each(PhoneSecret.all)
   two_worlds.run(with_server, worlds => {
@@ -457,6 +457,7 @@ test "nobody else can tell that Ada synced, changed a limit or forgot a phone" w
       () => match secret {
         :first_sync | :later_sync => hers.ask()
         :new_limit => register(ada, "itel", 1)
+        :new_preview => ada.put("/devices/itel", `{"limit":3,"preview":20}`)
         :forgotten => ada.delete("/devices/itel")
         :last_allowed => register(ada, "last", 1)
       },
@@ -564,6 +565,7 @@ test "through a busy day, each phone shows what a plain model says it should" wi
   with_server(() => {
     names = ["ada", "bayo", "chidi", "dele"]
     subjects = ["news", "sport", "market"]
+    characters = "a \"\né₦🌍".char_list()
     people = names.map(name => sign_up(name))
     chief = log_in("chief")
     var phones = people.map(person => Phone(person, limit: 8))
@@ -574,13 +576,15 @@ test "through a busy day, each phone shows what a plain model says it should" wi
       topic = subjects[rng.below(subjects.size)]
       recent_id = last_id - rng.below(12)
       is_banned = model.banned.has(names[who])
-      match rng.below(21) {
+      match rng.below(23) {
         0..=3 if is_banned => expect send_post(people[who], "Turn {turn}", topic).status() == 403
         0..=3 => {
           // The model reads the clock a few milliseconds after the server, in the same second.
           if Clock.now().ms() % 1_000 > 950 { wait(50ms) }
-          last_id = post(people[who], "Turn {turn}", topic)
-          model.post(last_id, names[who], topic, "Turn {turn}", Clock.now())
+          var text = "Turn {turn}"
+          for _ in 0..rng.below(20) { text.push_char(characters[rng.below(characters.size)]) }
+          last_id = post(people[who], text, topic)
+          model.post(last_id, names[who], topic, text, Clock.now())
         }
         4..=9 => {
           is_on = rng.below(4) > 0
@@ -611,12 +615,18 @@ test "through a busy day, each phone shows what a plain model says it should" wi
           expect reply.status() == 204
           model.set_banned(names[who], is_on)
         }
+        16 | 17 => phones[who].set_preview(if rng.below(4) > 0 { 20 + rng.below(20) } else { none })
         else => {
           edit phone = phones[who]
           reply = phone.ask()
           expect reply.bytes().size <= Phone { ..phone, version: "" }.ask().bytes().size
+          feed = model.feed(names[who], phone.limit, phone.preview)
+          if phone.posts == feed and not phone.posts.is_empty() { expect reply.status() == 204 }
           if phone.receive(reply) is :patch { patches += 1 }
-          expect phone.posts == model.feed(names[who], phone.limit)
+          expect phone.posts == feed
+          for at, shown in phone.posts {
+            expect phone.read_on(at) == model.posts[shown.id].shown.text
+          }
         }
       }
     }
@@ -931,6 +941,26 @@ test "a patch starts from the texts that the phone holds, after a lost reply and
     expect texts_on(phone)
       == [("Light don come for Sur", 19), (eagles, 0), ("Fuel don reach now ₦", 13)]
     expect phone.posts[0].reactions == 1
+  })
+}
+
+test "a preview that changes during a sync leaves a version that can be patched from"
+    with scenarios {
+  with_server(() => {
+    ada = post_the_news()
+    var phone = Phone(ada, limit: 3, preview: 20)
+    _ = phone.sync()
+    phone.set_preview(22)
+    replies = simulate(() => tasks.map_index(3, i => {
+      if i == 1 { ada.put("/devices/itel", `{"limit":3,"preview":30}`) } else { phone.ask() }
+    }))
+
+    phone.set_preview(none)
+    for i in [0, 2] {
+      var twin = copy phone
+      if replies[i].end is :status(200) { expect twin.receive(replies[i]) == :patch }
+      expect twin.sync() == :patch and texts_on(twin) == [(eagles, 0), (fuel, 0), (light, 0)]
+    }
   })
 }
 
