@@ -12,7 +12,7 @@ import server/scenarios {
 }
 import server/two_worlds
 import ./community { Community }
-import ./phone { Phone }
+import ./phone { Phone, Received }
 
 fn with_server(scenario: fn()) {
   scenarios.run(main, settings: ["ADMIN_NAME=chief", "ADMIN_PASSWORD=chief password"], scenario)
@@ -319,6 +319,7 @@ test "on a full disk, only a sync that has something to save is refused" with sc
     _ = phone.ask()  // The reply is lost.
 
     set_disk_fault(:full, optional: true)
+    expect phone.quote() > 0
     expect phone.sync() == :patch and phone.sync() == :nothing
     set_disk_fault(:ok)
 
@@ -570,13 +571,13 @@ test "through a busy day, each phone shows what a plain model says it should" wi
     chief = log_in("chief")
     var phones = people.map(person => Phone(person, limit: 8))
     phones[0].owner = people[0].with_header("accept-encoding", "gzip")
-    var model = Community {}, last_id = 0, patches = 0
+    var model = Community {}, last_id = 0, patches = 0, refusals = 0
     for turn in 0..800 {
       who = rng.below(names.size)
       topic = subjects[rng.below(subjects.size)]
       recent_id = last_id - rng.below(12)
       is_banned = model.banned.has(names[who])
-      match rng.below(23) {
+      match rng.below(25) {
         0..=3 if is_banned => expect send_post(people[who], "Turn {turn}", topic).status() == 403
         0..=3 => {
           // The model reads the clock a few milliseconds after the server, in the same second.
@@ -616,6 +617,22 @@ test "through a busy day, each phone shows what a plain model says it should" wi
           model.set_banned(names[who], is_on)
         }
         16 | 17 => phones[who].set_preview(if rng.below(4) > 0 { 20 + rng.below(20) } else { none })
+        18 | 19 => {
+          edit phone = phones[who]
+          cap = rng.below(600)
+          reply = phone.ask_for_at_most(cap)
+          if reply.status() == 412 {
+            expect reply.int_at("cost") > cap
+            refusals += 1
+            if rng.below(2) == 0 { continue }  // The reader won't pay.
+            _ = phone.pay(reply.int_at("cost"))
+          } else {
+            expect reply.bytes().size <= cap
+            _ = phone.receive(reply)
+          }
+
+          expect phone.posts == model.feed(names[who], phone.limit, phone.preview)
+        }
         else => {
           edit phone = phones[who]
           reply = phone.ask()
@@ -631,7 +648,7 @@ test "through a busy day, each phone shows what a plain model says it should" wi
       }
     }
 
-    expect patches > 50
+    expect patches > 50 and refusals > 10
   })
 }
 
@@ -1018,6 +1035,91 @@ test "the rest of a post is compressed as a sync would be" with scenarios {
   })
 }
 
+test "a cap is any whole number, and a phone that's current is within it" with scenarios {
+  with_server(() => {
+    ada = post_the_news()
+    var phone = Phone(ada, limit: 3, preview: 20)
+    _ = phone.sync()
+    expect phone.ask_for_at_most(0).status() == 204
+
+    path = "/devices/itel/sync?have={phone.version}&max="
+    for cap in ["-1", "abc", "", "1.5", "1e3", "%205", "0&max=999"] {
+      expect ada.post(path + cap, "").status() == 400
+    }
+
+    expect ada.post("/devices/tecno/sync?max=0", "").status() == 404
+    _ = post(ada, "Rain dey fall")
+    expect ada.post(path + "0".repeat(30) + "7", "").status() == 412
+    expect phone.receive(ada.post(path + "9".repeat(30), "")) == :patch
+  })
+}
+
+test "a sync that's a byte over the cap is quoted, and then sent at that cost" with scenarios {
+  (limit, cost, kind) = each((3, 145, Received.patch), (1, 113, Received.whole))
+  with_server(() => {
+    ada = post_the_news()
+    var phone = Phone(ada, limit, preview: 20)
+    _ = phone.sync()
+    _ = post(ada, "a".repeat(2_000))
+    expect phone.quote(cost - 1) == cost
+    expect phone.pay(cost) == kind and phone.ids() == [4, 3, 2].first_items(limit)
+    expect texts_on(phone)[0] == ("a".repeat(20), 1_980)
+  })
+}
+
+test "a phone can be patched however often it's refused" with scenarios {
+  with_server(() => {
+    ada = post_the_news()
+    var phone = Phone(ada, limit: 3, preview: 20)
+    _ = phone.sync()
+    for _ in 0..10 {
+      post_many(ada, 1)
+      _ = phone.quote()
+    }
+
+    for id in 4..13 { expect ada.delete("/posts/{id}").status() == 204 }
+    reply = phone.ask()
+    expect reply.int_at("patch.2.size") == 2 and reply.int_at("patch.2.0.r") == 2
+    expect phone.receive(reply) == :patch and phone.ids() == [13, 3, 2]
+  })
+}
+
+test "a quote is the size after gzip, and holds through a restart" with scenarios {
+  with_server(() => {
+    ada = post_the_news()
+    _ = post(ada, "a".repeat(2_000))
+    var phone = Phone(ada, limit: 4, name: "tecno")
+    expect phone.quote(1_000) > 2_000
+
+    // Another name for the version would often compress to another size.
+    phone.owner = ada.with_header("accept-encoding", "gzip")
+    cost = phone.quote()
+    for _ in 0..30 { expect phone.quote(cost - 1) == cost }
+    kill()
+    start([])
+    expect cost < 1_000 and phone.ask_for_at_most(cost).header("content-encoding") == "gzip"
+    expect phone.pay(cost) == :whole and phone.ids() == [4, 3, 2, 1]
+  })
+}
+
+test "whatever fails, syncs at the same time get one quote, which is then honored" with scenarios {
+  with_server(() => {
+    ada = post_the_news()
+    var phone = Phone(ada.with_header("accept-encoding", "gzip"), limit: 4)
+    _ = phone.sync()
+    _ = post(ada, "a".repeat(2_000))
+    replies = simulate(() => tasks.map_index(3, _ => phone.ask_for_at_most(50)))
+
+    cost = phone.quote()
+    for reply in replies {
+      expect reply.end is not :status(200)
+      if reply.end is :status(412) { expect reply.int_at("cost") == cost }
+    }
+
+    expect phone.pay(cost) == :patch
+  })
+}
+
 // The next two tests find each route by themselves, starting from the requests that are sent here.
 fn set_up_customer(name: Str) -> Customer {
   (owner, spare) = (sign_up(name), log_in(name))
@@ -1025,6 +1127,7 @@ fn set_up_customer(name: Str) -> Customer {
   _ = follow(owner, ["{name}-fans"])
   _ = register(owner, "{name}-phone", 2)
   _ = owner.post("/devices/{name}-phone/sync", "")
+  _ = owner.post("/devices/{name}-phone/sync?max=100000", "")
   Customer {
     people: [owner],
     staff: [log_in("chief")],

@@ -57,6 +57,25 @@ pub fn Phone.ids(self) -> List<Int> { @posts.map(post => post.id) }
 
 pub fn Phone.ask(self) -> Reply { @owner.post("/devices/{@name}/sync?have={@version}", "") }
 
+pub fn Phone.ask_for_at_most(self, bytes: Int) -> Reply {
+  @owner.post("/devices/{@name}/sync?have={@version}&max={bytes}", "")
+}
+
+// Asks for a sync that's over `bytes`, and returns what it would cost.
+pub fn Phone.quote(self, bytes: Int = 0) -> Int {
+  refusal = @ask_for_at_most(bytes)
+  cost = refusal.int_at("cost")
+  expect refusal.status() == 412 and refusal.body == "\{\"cost\":{cost}}" and cost > bytes
+  cost
+}
+
+// Syncs with a cap of `cost`, which has to be the reply's exact size.
+pub fn Phone.pay(edit self, cost: Int) -> Received {
+  reply = @ask_for_at_most(cost)
+  expect reply.bytes().size == cost
+  @receive(reply)
+}
+
 pub fn Phone.sync(edit self) -> Received { @receive(@ask()) }
 
 pub fn Phone.receive(edit self, reply: Reply) -> Received {

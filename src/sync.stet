@@ -1,5 +1,6 @@
 // The route that brings a phone up to date.
 import codec
+import json { Json }
 import server/compression
 import server/http { Request, Response, SignedIn }
 import server/saved_state { Database }
@@ -12,16 +13,23 @@ import ./update { patch_json, whole_json }
 
 pub fn add_routes(edit router: http.Router<Text>) { router.write("POST /devices/:name/sync", sync) }
 
-// The version on the phone. It may be missing, or one that the service has forgotten.
-data Holding is http.Query { have: Text = "" }
+// This is text, since a whole number may be too large for an Int.
+type WholeNumber = Text
+  where not it.is_empty() and it.bytes.all(byte => byte.is_digit()),
+    "must be a whole number, 0 or more"
+
+// `have` is the version on the phone. It may be missing, or one that the service has forgotten.
+data Asking { have: Text = "", max: WholeNumber? }
+Asking is http.Query { null_is_none = false }
+
+// The most bytes that the reader will pay for. A `max` that's too large for an Int caps nothing.
+fn Asking.cap(self) -> Int? { (try @max).to_int() }
 
 // This uses `change` and not `write`, which would store the reply for a repeat of the request. A
 // sync is safe to repeat, and a stored reply could show a post that has since been removed.
-fn sync(caller: SignedIn<Text>, request: Request, name: DeviceName, holding: Holding) -> Response {
+fn sync(caller: SignedIn<Text>, request: Request, name: DeviceName, asking: Asking) -> Response {
   // The reply is made from a plan for this device and this version, once that plan is saved.
-  claim before plan_sync(_, _, device_name, have, _) {
-    device_name == name and have == holding.have
-  }
+  claim before plan_sync(_, _, device_name, have, _) { device_name == name and have == asking.have }
 
   claim before reply_to(asked, planned) {
     identical(asked, request)
@@ -29,15 +37,39 @@ fn sync(caller: SignedIn<Text>, request: Request, name: DeviceName, holding: Hol
       and any Database<State>.change<Plan>(_, _) returned saved { identical(saved, planned) }
   }
 
+  // That reply is sent unless it's over the cap, and then only its size is.
   claim if succeeds {
-    any reply_to(_, _) returned reply { identical(reply, result) }
+    any reply_to(_, _) returned reply {
+      if asking.cap() is some(cap) and body_size(reply) > cap {
+        any quote(cost) returned refusal { cost == body_size(reply) and identical(refusal, result) }
+      } else {
+        identical(reply, result)
+      }
+    }
   }
 
+  // Whatever the reply is made from, a reader is never sent more of it than they agreed to.
+  claim if succeeds and result.status != 412 and asking.cap() is some(cap) {
+    body_size(result) <= cap
+  }
+
+  // The version is saved even if the reply turns out to be over the cap. Its name affects the size
+  // after gzip, so the phone has to get the same one when it accepts the quote.
   plan = database.change(caller, (state, tx) => {
-    plan_sync(edit state, access.writer_for(tx), name, holding.have, new_version_name())
+    plan_sync(edit state, access.writer_for(tx), name, asking.have, new_version_name())
   })
 
-  reply_to(request, plan)
+  reply = reply_to(request, plan)
+  cost = body_size(reply)
+  if asking.cap() is some(cap) and cost > cap { quote(cost) } else { reply }
+}
+
+data Quote is Json { cost: Size }
+
+fn quote(cost: Size) -> Response {
+  claim result.status == 412
+
+  http.json(412, json.encode(Quote { cost }))
 }
 
 fn reply_to(request: Request, plan: Plan) -> Response {
