@@ -15,7 +15,7 @@ from concurrent.futures import ThreadPoolExecutor
 LIMIT, TOPICS, POSTS_EACH, TEXT_BYTES = 200, 50, 100, 2000
 
 
-def call(token, method, path, body=None, encoding="identity"):
+def call(token, method, path, body=None, encoding="identity", statuses=(200, 201, 204)):
     headers = {"content-type": "application/json", "accept-encoding": encoding}
     if token:
         headers["authorization"] = "Bearer " + token
@@ -24,7 +24,7 @@ def call(token, method, path, body=None, encoding="identity"):
     reply = connection.getresponse()
     sent = reply.read()
     connection.close()
-    assert reply.status in (200, 201, 204), (method, path, reply.status, sent)
+    assert reply.status in statuses, (method, path, reply.status, sent)
     text = gzip.decompress(sent) if reply.getheader("content-encoding") else sent
     return (json.loads(text) if text else None), len(sent)
 
@@ -37,12 +37,20 @@ class Phone:
     def __init__(self, token, name, encoding):
         self.token, self.name, self.encoding = token, name, encoding
         self.version, self.posts = "", []
-        call(token, "PUT", f"/devices/{name}", {"limit": LIMIT})
+        self.register()
 
-    def sync(self):
+    def register(self, **settings):
+        call(self.token, "PUT", f"/devices/{self.name}", {"limit": LIMIT, **settings})
+
+    def quote(self):
+        path = f"/devices/{self.name}/sync?have={self.version}&max=0"
+        return call(self.token, "POST", path, encoding=self.encoding, statuses=[412])[0]["cost"]
+
+    def sync(self, cost=None):
         start = time.monotonic()
-        path = f"/devices/{self.name}/sync?have={self.version}"
+        path = f"/devices/{self.name}/sync?have={self.version}" + (f"&max={cost}" if cost else "")
         update, size = call(self.token, "POST", path, encoding=self.encoding)
+        assert cost in (None, size)
         kind = next(iter(update)) if update else "nothing"
         print(f"{self.name}: {kind}, {size} bytes, {(time.monotonic() - start) * 1000:.0f} ms")
         if kind == "whole":
@@ -61,6 +69,16 @@ class Phone:
             del self.posts[step["r"]]
         elif "c" in step:
             self.posts[step["c"][0]]["n"] = step["c"][1]
+        elif "e" in step:
+            post, added = self.posts[step["e"][0]], step["e"][1]
+            post["t"] += added
+            post["x"] -= len(added.encode())
+            if post["x"] == 0:
+                del post["x"]
+        elif "k" in step:
+            post, size = self.posts[step["k"][0]], step["k"][1]
+            held = post["t"].encode()
+            post["t"], post["x"] = held[:size].decode(), post.get("x", 0) + len(held) - size
         elif "m" in step:
             self.posts.insert(step["m"][1], self.posts.pop(step["m"][0]))
         else:
@@ -95,6 +113,17 @@ def check(pool):
     fresh = Phone(reader, "fresh", "identity")
     fresh.sync()
     assert len(fresh.posts) == LIMIT and all(phone.posts == fresh.posts for phone in phones)
+
+    # Every text is cut as short as can be, and then bought back, each time at the quoted cost.
+    for phone in phones:
+        phone.register(preview=20)
+        assert phone.sync(phone.quote()) == "patch"
+        assert phone.posts == [{**post, "t": post["t"][:20], "x": 1980} for post in fresh.posts]
+        top = phone.posts[0]
+        rest, _ = call(reader, "GET", f"/posts/{top['i']}/text?from=20", encoding=phone.encoding)
+        assert top["t"] + rest["t"] == fresh.posts[0]["t"]
+        phone.register()
+        assert phone.sync(phone.quote()) == "patch" and phone.posts == fresh.posts
 
 
 server = subprocess.Popen([os.environ["PROGRAM"]], stdout=subprocess.PIPE, stderr=open("log", "w"))

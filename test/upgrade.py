@@ -1,8 +1,11 @@
 #!/usr/bin/env python3
-"""Opens data that was saved before names and blank posts were refused, and before bans.
+"""Opens data that earlier builds saved. Each archive is a data folder, less its empty reserve file.
 
-before_bans.tar.gz is the data folder of the build at commit f9e6219, less its empty reserve file.
-In it, NAME has joined, posted one zero-width space, and synced a phone to VERSION.
+before_bans.tar.gz is from commit f9e6219, before names and blank posts were refused, and before
+bans. In it, NAME has joined, posted one zero-width space, and synced a phone to VERSION.
+
+before_previews.tar.gz is from commit e4eae16. In it, "ada" has written three posts, of 41, 35 and
+20 bytes, and synced a phone to NEWS_VERSION.
 """
 import http.client
 import json
@@ -14,6 +17,7 @@ from urllib.parse import quote
 
 NAME, VERSION = "\u0430da", "HimTlYz9gi0"  # The first letter is Cyrillic.
 POST = {"i": 1, "n": 0, "a": NAME, "o": "news", "w": 1799385639, "t": "\u200b"}
+NEWS_VERSION = "-Nu5Whqy2h0"
 
 
 def call(status, token, method, path, body=None):
@@ -33,7 +37,7 @@ def log_in(name, password):
     return call(200, None, "POST", "/login", {"name": name, "password": password})["token"]
 
 
-def check():
+def check_before_bans():
     ada, chief = log_in(NAME, "a long password"), log_in("chief", "chief password")
     sync = f"/devices/itel/sync?have={VERSION}"
     call(204, ada, "POST", sync)
@@ -45,12 +49,30 @@ def check():
     assert call(200, ada, "POST", sync)["whole"][1] == []
 
 
-with tarfile.open(Path(__file__).with_name("before_bans.tar.gz")) as archive:
-    archive.extractall()
-server = subprocess.Popen([os.environ["PROGRAM"]], stdout=subprocess.PIPE, stderr=open("log", "w"))
-try:
-    assert server.stdout.readline().startswith(b"ready")
-    check()
-finally:
-    server.terminate()
-    server.wait()
+def check_before_previews():
+    ada = log_in("ada", "a long password")
+    sync = f"/devices/itel/sync?have={NEWS_VERSION}"
+    assert call(200, ada, "GET", "/devices") == {"devices": [{"name": "itel", "limit": 3}]}
+    call(204, ada, "POST", sync)
+
+    call(204, ada, "PUT", "/devices/itel", {"limit": 3, "preview": 20})
+    base, _, steps = call(200, ada, "POST", sync)["patch"]
+    assert base == NEWS_VERSION and steps == [{"k": [1, 19]}, {"k": [2, 20]}]
+
+
+def run_on(name, check):
+    with tarfile.open(Path(__file__).with_name(f"{name}.tar.gz")) as archive:
+        archive.extractall(name)
+    server = subprocess.Popen(
+        [os.environ["PROGRAM"]], cwd=name, stdout=subprocess.PIPE, stderr=open(f"{name}.log", "w")
+    )
+    try:
+        assert server.stdout.readline().startswith(b"ready")
+        check()
+    finally:
+        server.terminate()
+        server.wait()
+
+
+run_on("before_bans", check_before_bans)
+run_on("before_previews", check_before_previews)
