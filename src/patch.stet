@@ -3,7 +3,10 @@
 // A post's "rank" here is its position in the feed.
 import ./card { Card, has_no_repeats, Seen }
 import ./longest_run { is_run, longest_run }
-import ./step { after_step, replay, replay_joined, replay_with_more_room, Step, with_inserted }
+import ./step {
+  after_step, extended, replay, replay_joined, replay_with_more_room, shortened, Step,
+  with_inserted,
+}
 
 part proofs/patch
 
@@ -11,9 +14,12 @@ part proofs/patch
 // that's still in the feed differs from it only in its count, and in where its text is cut.
 pub spec fn is_remembered_as(phone: [Card], held: [Seen], feed: [Card]) -> Bool {
   phone.size == held.size and every i in 0..held.size {
-    phone[i].seen() == held[i] and every card in feed {
-      if card.id == held[i].id { is_same_post(phone[i], card) }
-    }
+    phone[i].id == held[i].id
+      and phone[i].reactions == held[i].reactions
+      and phone[i].left_out == held[i].left_out
+      and every card in feed {
+        if card.id == held[i].id { is_same_post(phone[i], card) }
+      }
   }
 }
 
@@ -70,8 +76,8 @@ pub fn steps_between(held: [Seen], feed: [Card], limit: Size) -> List<Step> {
     if is_remembered_as(phone, held, feed) { replay(phone, result, limit) == some(feed) }
   }
 
-  // An insert is never of a post that the phone has. The only other step with text is an extend,
-  // and all of those together have just as many bytes as the phone's texts lack.
+  // Only inserts and extends have text. The extends have just as many bytes as the phone's texts
+  // lack, and an insert is never of a post that the phone has.
   claim result.sum(step => bytes_added(step)) == held.sum(seen => bytes_lacking(seen, feed))
   claim every step in result {
     if step is :insert(_, card) {
@@ -137,6 +143,8 @@ fn remove_and_update(held: [Seen], feed: [Card]) -> (List<Step>, List<Size>) {
     invariant ranks == ranks_kept(held[..at], feed)
       and are_ranks(ranks, feed.size)
       and ranks.size <= at
+    invariant steps.sum(step => bytes_added(step))
+      == held[..at].sum(each => bytes_lacking(each, feed))
 
     invariant every phone: [Card] {
       if is_remembered_as(phone, held, feed) {
@@ -160,6 +168,22 @@ fn remove_and_update(held: [Seen], feed: [Card]) -> (List<Step>, List<Size>) {
 
 // The step that turns the text that was sent as `seen` into `card`'s.
 fn recut(at: Size, seen: Seen, card: Card) -> Step {
+  proved require seen.left_out <= card.left_out
+    or card.text.is_boundary(card.text.size - (seen.left_out - card.left_out))
+  claim result is :extend(_, _) | :keep(_, _)
+  claim bytes_added(result) == max(seen.left_out - card.left_out, 0)
+  claim every held: Card {
+    if held.left_out == seen.left_out
+        and held.reactions == card.reactions
+        and is_same_post(held, card) {
+      match result {
+        :extend(to, text) => to == at and extended(held, text) == some(card)
+        :keep(to, bytes) => to == at and shortened(held, bytes) == some(card)
+        else => false
+      }
+    }
+  }
+
   lacking = seen.left_out - card.left_out
   if lacking > 0 {
     :extend(at, card.text[card.text.size - lacking..])

@@ -4,7 +4,7 @@ import json { Json }
 import server/compression
 import server/http { Request, Response, SignedIn }
 import server/verbs { Verbs }
-import ./card { PostId }
+import ./card { Card, PostId }
 import ./state { database, State }
 
 pub fn add_routes(edit router: http.Router<Text>) { router.read("GET /posts/:id/text", show) }
@@ -24,6 +24,15 @@ fn text_from(state: State, id: PostId, from: Int) -> Text {
   claim succeeds == (state.posts.row(id) is some(post) and post.text.is_boundary(from))
   claim if succeeds {
     state.posts.row(id) is some(post) and result == post.text[from..]
+  }
+
+  // Whenever a phone was sent its text, that text followed by its rest is exactly the post.
+  claim if state.posts.row(id) is some(post) and state.standings.row(id) is not none {
+    every card: Card {
+      if state.could_have_sent(card) and card.id == id and card.text.size == from {
+        succeeds and card.text + result == post.text
+      }
+    }
   }
 
   post = error.found(state.posts.get(id))

@@ -27,23 +27,26 @@ pub spec fn after_step(cards: [Card], step: Step) -> [Card]? {
     :remove(at) if at < cards.size => cards.without(at)
     :recount(at, reactions) if at < cards.size =>
       cards.with_item_at(at, Card { ..cards[at], reactions })
-    :extend(at, text) if at < cards.size and text.size <= cards[at].left_out => cards.with_item_at(
-      at,
-      Card { ..cards[at], text: cards[at].text + text, left_out: cards[at].left_out - text.size },
-    )
-    :keep(at, bytes) if at < cards.size and cards[at].text.is_boundary(bytes) => cards.with_item_at(
-      at,
-      Card {
-        ..cards[at],
-        text: cards[at].text[..bytes],
-        left_out: cards[at].left_out + cards[at].text.size - bytes,
-      },
-    )
+    :extend(at, text) if at < cards.size => cards.with_item_at(at, try extended(cards[at], text))
+    :keep(at, bytes) if at < cards.size => cards.with_item_at(at, try shortened(cards[at], bytes))
     :move(from, to) if from < cards.size and to < cards.size =>
       with_inserted(cards.without(from), to, cards[from])
     :insert(at, card) if at <= cards.size => with_inserted(cards, at, card)
     else => none
   }
+}
+
+// A proof's texts and numbers have no limit, so these two also say that the result fits in a Card.
+pub spec fn extended(card: Card, text: Str) -> Card? {
+  if text.size > card.left_out or card.text.size + text.size > Size.max_items() { return none }
+  Card { ..card, text: card.text + text, left_out: card.left_out - text.size }
+}
+
+pub spec fn shortened(card: Card, bytes: Size) -> Card? {
+  if not card.text.is_boundary(bytes) { return none }
+  left_out = card.left_out + card.text.size - bytes
+  if left_out > Size.largest() { return none }
+  Card { ..card, text: card.text[..bytes], left_out }
 }
 
 pub spec fn with_inserted<T: Exact>(items: [T], at: Int, item: T) -> [T] {
