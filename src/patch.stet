@@ -57,7 +57,7 @@ spec fn has_new_cut(seen: Seen, feed: [Card]) -> Bool {
 
 // Where a held text is shorter than the feed's, it ends between two of that one's characters.
 fn is_cut_cleanly(seen: Seen, feed: [Card]) -> Bool {
-  feed.all(card => {
+  seen.left_out == 0 or feed.all(card => {
     lacking = seen.left_out - card.left_out
     card.id != seen.id or lacking <= 0 or card.text.is_boundary(card.text.size - lacking)
   })
