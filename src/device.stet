@@ -15,7 +15,7 @@ const max_versions = 8
 pub type Device {
   pub readonly limit: Limit,
   pub preview: Preview? = none,                          // none for whole texts
-  pub readonly versions: Map<Text, List<Seen>> = Map(),  // by name, in the order last sent
+  pub readonly versions: Map<Text, List<Seen>> = Map(),  // by name, in the order last offered
 }
   // A patch never starts from a list that's already too long for the phone.
   claim every _, posts in @versions { posts.size <= @limit }
@@ -41,7 +41,7 @@ pub fn Device.set_limit(edit self, limit: Limit) {
 }
 
 // Returns the name of the version that has `posts`, which is `new_name` unless there's one already.
-// Either way it becomes the newest, since the phone is about to hold it.
+// Either way it becomes the newest, since the phone may be about to hold it.
 //
 // `in_use` is the version that the phone says it holds. That one is never dropped to make room, so
 // the phone can still be sent a patch however many replies are lost.

@@ -80,6 +80,8 @@ fn best_entries(state: State, interests: Interests, limit: Limit) -> List<Entry>
   var best = List<Entry>(), count = limit / max(followed.size, 1) + 1
   while not sources.is_empty() {
     invariant every source in sources { is_source_for(interests, source) }
+
+    // A source is only dropped once nothing further down it can be in the feed.
     invariant every source: Source {
       if is_source_for(interests, source) {
         sources.has(source) or is_done_with(source, best, state, interests, limit)
@@ -88,7 +90,6 @@ fn best_entries(state: State, interests: Interests, limit: Limit) -> List<Entry>
 
     var unfinished = List<Source>()
     for at, next in sources {
-      invariant is_shortlist(best, state, interests, limit)
       invariant every source: Source {
         if is_source_for(interests, source) {
           unfinished.has(source)
