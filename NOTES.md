@@ -1,7 +1,7 @@
 # Notes
 
 ## Open questions
-None.
+- **May a full phone lose one post just before each new one comes?** "Send the new posts first" asks for inserts before removals in every patch, but on a full phone that would break rule 2. So rule 2 wins there, as rule 13 says. A phone is full whenever the community has enough posts, so this is the usual case.
 
 ## What must always hold
 1. After my phone applies a patch to the version that it names, it shows exactly my current feed, cut to my preview.
@@ -16,6 +16,8 @@ None.
 10. After any successful sync, each text on my phone is within my preview, and that text followed by its rest is exactly the post.
 11. I'm never sent a list or a patch that's larger than my `max`.
 12. If nothing changes after a sync is refused, the same sync with `max` set to the quoted cost succeeds, with exactly that many bytes. However often it's refused, the version that it named can still be patched.
+13. A patch doesn't make me wait for a new post behind a removal that could have come later. Its inserts come before its removals, except that when my phone is at its limit, one removal comes just before the insert that needs the room.
+14. New posts reach my phone best first.
 
 ## Other rules
 - Anyone may join, and every member can be shown every post. A post can't be edited, and a removal is final.
@@ -28,6 +30,7 @@ None.
 - A post shows its author's sign-in name, even if that's an email address. A member may react to their own post.
 - A device has up to eight remembered versions: the one that the phone last named, and the others that were sent or quoted most recently. A quoted one is kept since its name affects the size after gzip. A version that's unknown gets the whole list.
 - Lowering a device's limit forgets the versions that no longer fit, but changing its preview forgets none. Forgetting a device forgets them all.
+- A patch changes counts and texts first, and removes posts from the top down. One that's cut off may leave a removed post on the phone until the next successful sync.
 - "Smaller" compares the bytes of the two bodies, after gzip if the phone accepts it. A tie goes to the patch.
 - A sync ignores `Idempotency-Key`, and always answers with the feed as it is now.
 - A sync that can't save which version it's sending or quoting, as when the disk is full (507), gets an error. After that or a 412, the phone keeps the list that it has, even a removed post.
