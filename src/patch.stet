@@ -1,6 +1,6 @@
 // Works out the steps that turn the list on a phone into the current feed.
 //
-// A post's "rank" here is its position in the feed.
+// A post's "rank" here is its position in the feed. One that has left the feed has none.
 import ./card { Card, has_no_repeats, Seen }
 import ./longest_run { is_run, longest_run }
 import ./step {
@@ -63,7 +63,7 @@ fn is_cut_cleanly(seen: Seen, feed: [Card]) -> Bool {
   })
 }
 
-// Every removal comes before any insert, which is what keeps the phone within `limit`.
+// New posts come best first, and ahead of every removal that isn't needed to stay within `limit`.
 pub fn steps_between(held: [Seen], feed: [Card], limit: Size) -> List<Step> {
   require held.size <= limit, feed.size <= limit
   require has_no_repeats(held.map(seen => seen.id)), has_no_repeats(feed.map(card => card.id))
@@ -102,62 +102,67 @@ pub fn steps_between(held: [Seen], feed: [Card], limit: Size) -> List<Step> {
     }
   }
 
-  (first, ranks) = remove_and_update(held, feed)
-  second = move_and_insert(ranks, feed)
+  (first, ranks) = update_in_place(held, feed)
+  second = rearrange(ranks, feed, limit)
   prove every phone: [Card] {
     if is_remembered_as(phone, held, feed) { replay(phone, first + second, limit) == some(feed) }
   } by {
     replay_with_more_room(phone, first, held.size, limit)
-    replay_with_more_room(cards_at(ranks, feed), second, feed.size, limit)
-    replay_joined(phone, first, cards_at(ranks, feed), second, limit)
+    if replay(phone, first, limit) is some(updated) {
+      replay_joined(phone, first, updated, second, limit)
+    }
   }
 
   first + second
 }
 
-// Returns the steps, and the ranks of the posts that they leave.
-fn remove_and_update(held: [Seen], feed: [Card]) -> (List<Step>, List<Size>) {
+// Returns the steps that change counts and texts, and the rank of each held post.
+fn update_in_place(held: [Seen], feed: [Card]) -> (List<Step>, List<Size?>) {
   proved require held.all_distinct(seen => seen.id), feed.all_distinct(card => card.id)
   proved require every seen in held { is_cut_cleanly(seen, feed) }
-  claim result.1 == ranks_kept(held, feed) and are_ranks(result.1, feed.size)
+  claim result.1.size == held.size and are_ranks(result.1, feed.size)
+  claim staying(result.1) == ranks_kept(held, feed)
   claim every rank in 0..feed.size {
     result.1.has(rank) == held.any(seen => seen.id == feed[rank].id)
   }
 
-  claim every step in result.0 { step is not :move(_, _) | :insert(_, _) }
-  claim result.0.count(step => step is :remove(_)) == held.count(seen => has_left(seen, feed))
+  claim every step in result.0 { step is not :move(_, _) | :insert(_, _) | :remove(_) }
   claim result.0.count(step => step is :recount(_, _))
     == held.count(seen => has_new_count(seen, feed))
   claim result.0.count(step => step is :extend(_, _) | :keep(_, _))
     == held.count(seen => has_new_cut(seen, feed))
   claim result.0.sum(step => bytes_added(step)) == held.sum(seen => bytes_lacking(seen, feed))
-  claim result.1.size == held.count(seen => not has_left(seen, feed))
+  claim leaving(result.1) == held.count(seen => has_left(seen, feed))
+  claim staying(result.1).size == held.count(seen => not has_left(seen, feed))
   claim every phone: [Card] {
     if is_remembered_as(phone, held, feed) {
-      replay(phone, result.0, held.size) == some(cards_at(result.1, feed))
+      replay(phone, result.0, held.size) is some(updated) and shows(updated, result.1, feed)
     }
   }
 
-  var steps = List<Step>(), ranks = List<Size>()
+  var steps = List<Step>(), ranks = List<Size?>()
   for at, seen in held {
-    invariant ranks == ranks_kept(held[..at], feed)
+    invariant ranks.size == at
+      and staying(ranks) == ranks_kept(held[..at], feed)
       and are_ranks(ranks, feed.size)
-      and ranks.size <= at
     invariant steps.sum(step => bytes_added(step))
       == held[..at].sum(each => bytes_lacking(each, feed))
 
     invariant every phone: [Card] {
       if is_remembered_as(phone, held, feed) {
-        replay(phone, steps, held.size) == some(cards_at(ranks, feed) + phone[at..])
+        replay(phone, steps, held.size) is some(updated)
+          and updated.size == held.size
+          and shows(updated[..at], ranks, feed)
+          and updated[at..] == phone[at..]
       }
     }
 
     match feed.find_where(card => card.id == seen.id) {
-      none => steps.push(:remove(ranks.size))
+      none => ranks.push(none)
       some(rank) => {
         reactions = feed[rank].reactions
-        if reactions != seen.reactions { steps.push(:recount(ranks.size, reactions)) }
-        if feed[rank].left_out != seen.left_out { steps.push(recut(ranks.size, seen, feed[rank])) }
+        if reactions != seen.reactions { steps.push(:recount(at, reactions)) }
+        if feed[rank].left_out != seen.left_out { steps.push(recut(at, seen, feed[rank])) }
         ranks.push(rank)
       }
     }
@@ -193,56 +198,68 @@ fn recut(at: Size, seen: Seen, card: Card) -> Step {
 }
 
 // Leaves a longest run alone. Going down the feed, it puts each other post just below the one that
-// ranks above it.
-fn move_and_insert(ranks: [Size], feed: [Card]) -> List<Step> {
-  proved require are_ranks(ranks, feed.size)
-  claim replay(cards_at(ranks, feed), result, feed.size) == some(feed)
+// ranks above it. The posts that have left stay until the end, unless a new one needs the room.
+fn rearrange(ranks: [Size?], feed: [Card], limit: Size) -> List<Step> {
+  proved require are_ranks(ranks, feed.size), ranks.size <= limit, feed.size <= limit
+  claim every phone: [Card] {
+    if shows(phone, ranks, feed) { replay(phone, result, limit) == some(feed) }
+  }
+
   claim inserts_only_others(result, ranks, feed)
-  claim every step in result { step is :move(_, _) | :insert(_, _) }
-  claim result.count(step => step is :insert(_, _)) == feed.size - ranks.size
+  claim every step in result { step is :move(_, _) | :insert(_, _) | :remove(_) }
+  claim result.count(step => step is :remove(_)) == leaving(ranks)
+  claim result.count(step => step is :insert(_, _)) == feed.size - staying(ranks).size
   claim every run: [Size] {
-    if is_run(ranks, run) {
-      result.count(step => step is :move(_, _)) <= ranks.size - run.size
+    if is_run(staying(ranks), run) {
+      result.count(step => step is :move(_, _)) <= staying(ranks).size - run.size
     }
   }
 
-  unmoved = longest_run(ranks)
-  var steps = List<Step>(), shown = copy ranks, settled = unmoved.map(at => ranks[at])
-  proof pigeonhole_in_range(ranks, rank => rank, 0, feed.size)
+  kept = ranks.filter_map(rank => rank)
+  unmoved = longest_run(kept)
+  var steps = List<Step>(), shown = copy ranks, settled = unmoved.map(at => kept[at])
   for rank in 0..feed.size {
     // The settled posts are always in the feed's order, and by the end every post is settled.
     invariant is_settled(shown, settled, feed.size)
       and every above in 0..rank { settled.has(above) }
-    invariant every kept in ranks { shown.has(kept) }
-    invariant replay(cards_at(ranks, feed), steps, feed.size) == some(cards_at(shown, feed))
-    invariant steps.count(step => step is :move(_, _)) + shown.size - ranks.size
-      == settled.size - unmoved.size
-    invariant steps.count(step => step is :insert(_, _)) == shown.size - ranks.size
 
     if settled.has(rank) { continue }
+    if shown.size == limit and not shown.has(rank) { steps.push(remove_one(edit shown)) }
 
     step = settle(edit shown, rank, feed, proof_only(settled))
     steps.push(step)
     settled.push(rank)
   }
 
-  proof all_settled(shown, settled, feed.size)
-  prove cards_at(shown, feed) == feed
+  while shown.size > feed.size { steps.push(remove_one(edit shown)) }
+
   steps
+}
+
+// Removes the top one of the posts that have left the feed, and returns the step that does so.
+fn remove_one(edit shown: List<Size?>) -> Step {
+  at = shown.find(none) else panic("the feed fits, so some post has left it")
+  shown.remove(at)
+  :remove(at)
 }
 
 // Puts one post just below the one that ranks above it, and returns the step that does so.
 fn settle(
-  edit shown: List<Size>,
+  edit shown: List<Size?>,
   rank: Size,
   feed: [Card],
   settled: ProofOnly<List<Size>>,
 ) -> Step {
   proved require rank < feed.size and is_settled(shown, settled, feed.size)
   proved require not settled.has(rank) and (rank == 0 or settled.has(rank - 1))
-  claim is_settled(shown, settled + [rank], feed.size) and shown.size <= feed.size
+  claim is_settled(shown, settled + [rank], feed.size)
   claim every kept in old shown { shown.has(kept) }
-  claim after_step(cards_at(old shown, feed), result) == some(cards_at(shown, feed))
+  claim every phone: [Card] {
+    if shows(phone, old shown, feed) {
+      after_step(phone, result) is some(after) and shows(after, shown, feed)
+    }
+  }
+
   claim match result {
     :move(_, _) => shown.size == (old shown).size
     :insert(_, card) =>
@@ -256,11 +273,10 @@ fn settle(
   to = place_for(shown, rank)
   proof placed(shown, settled, to, rank, feed.size)
   shown.insert(to, rank)
-  proof pigeonhole_in_range(shown, each => each, 0, feed.size)
   if from is some(at) { :move(at, to) } else { :insert(to, feed[rank]) }
 }
 
-fn place_for(shown: [Size], rank: Size) -> Size {
+fn place_for(shown: [Size?], rank: Size) -> Size {
   if rank == 0 { return 0 }
   above = shown.find(rank - 1) else panic("the post above is already in place")
   above + 1

@@ -11,7 +11,7 @@ test "a patch has each kind of step, and only the new post's text" {
   feed = [card_for(5), card_for(3, reactions: 9), card_for(4), card_for(2)]
   inserted = `{"i":5,"n":0,"a":"ada","o":"news","w":0,"t":"text of 5."}`
   expect patch_json("v1", held, "v2", feed, 4)
-    == `{"patch":["v1","v2",[{"r":0},{"c":[1,9]},{"i":[0,` + inserted + `]},{"m":[1,3]}]]}`
+    == `{"patch":["v1","v2",[{"c":[2,9]},{"r":0},{"i":[0,` + inserted + `]},{"m":[1,3]}]]}`
 }
 
 test "a text that was cut says how much is left out, and can be extended or shortened" {

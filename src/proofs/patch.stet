@@ -2,16 +2,26 @@
 part of patch
 
 // Positions in a feed of `count` posts, none of them twice.
-spec fn are_ranks(ranks: [Size], count: Int) -> Bool {
-  (every rank in ranks { rank < count }) and ranks.all_distinct(rank => rank)
+spec fn are_ranks(ranks: [Size?], count: Int) -> Bool {
+  every j in 0..ranks.size {
+    if ranks[j] is some(rank) {
+      rank < count and every i in 0..j { ranks[i] != ranks[j] }
+    }
+  }
 }
 
-spec fn cards_at(ranks: [Size], feed: [Card]) -> [Card] {
-  ranks.map(rank => feed.get(rank)
-    else Card { id: 0, reactions: 0, author: "", topic: "", time: 0, text: "" })
+spec fn staying(ranks: [Size?]) -> [Size] { ranks.filter_map(rank => rank) }
+
+spec fn leaving(ranks: [Size?]) -> Int { ranks.count(rank => rank is none) }
+
+// The phone has the feed's post for each rank, and any post at all where there's none.
+spec fn shows(phone: [Card], ranks: [Size?], feed: [Card]) -> Bool {
+  phone.size == ranks.size and every i in 0..ranks.size {
+    if ranks[i] is some(rank) { rank < feed.size and phone[i] == feed[rank] }
+  }
 }
 
-spec fn inserts_only_others(steps: [Step], ranks: [Size], feed: [Card]) -> Bool {
+spec fn inserts_only_others(steps: [Step], ranks: [Size?], feed: [Card]) -> Bool {
   every step in steps {
     if step is :insert(_, card) {
       any rank in 0..feed.size { card == feed[rank] and not ranks.has(rank) }
@@ -20,33 +30,37 @@ spec fn inserts_only_others(steps: [Step], ranks: [Size], feed: [Card]) -> Bool 
 }
 
 // The settled posts are all shown, and in the feed's order, though others may be between them.
-spec fn is_settled(shown: [Size], settled: [Size], count: Int) -> Bool {
+spec fn is_settled(shown: [Size?], settled: [Size], count: Int) -> Bool {
   are_ranks(shown, count)
-    and are_ranks(settled, count)
+    and settled.all_distinct(rank => rank)
     and (every rank in settled { shown.has(rank) })
     and every j in 0..shown.size {
       every i in 0..j {
-        if settled.has(shown[i]) and settled.has(shown[j]) { shown[i] < shown[j] }
+        if shown[i] is some(a) and shown[j] is some(b) and settled.has(a) and settled.has(b) {
+          a < b
+        }
       }
     }
 }
 
-proof fn placed(shown: [Size], settled: [Size], to: Int, rank: Size, count: Int) {
+proof fn placed(shown: [Size?], settled: [Size], to: Int, rank: Size, count: Int) {
   require is_settled(shown, settled, count),
     0 <= to <= shown.size,
     rank < count,
     not shown.has(rank)
-  require if to == 0 { rank == 0 } else { shown[to - 1] == rank - 1 and settled.has(shown[to - 1]) }
-  claim is_settled(with_inserted(shown, to, rank), settled + [rank], count)
-  claim every other in shown { with_inserted(shown, to, rank).has(other) }
+  require if to == 0 {
+    rank == 0
+  } else {
+    shown[to - 1] is some(above) and above == rank - 1 and settled.has(above)
+  }
+
+  claim is_settled(with_inserted(shown, to, some(rank)), settled + [rank], count)
+  claim every other in shown { with_inserted(shown, to, some(rank)).has(other) }
 }
 
-// Once every post is settled, each is at its own rank.
-proof fn all_settled(shown: [Size], settled: [Size], count: Size) {
+// Once every post is settled and the others are gone, each is at its own rank.
+proof fn all_settled(shown: [Size?], settled: [Size], count: Size) {
   require is_settled(shown, settled, count), every rank in 0..count { settled.has(rank) }
+  require leaving(shown) == 0
   claim shown.size == count and settled.size <= count and every i in 0..count { shown[i] == i }
-
-  pigeonhole_in_range(settled, rank => rank, 0, count)
-  pigeonhole_in_range(shown, rank => rank, 0, count)
-  prove every i in 0..count { i < shown.size and shown[i] == i }
 }
