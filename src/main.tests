@@ -1120,6 +1120,140 @@ test "whatever fails, syncs at the same time get one quote, which is then honore
   })
 }
 
+const later_news = ["Market go open by eight", "Bridge don clear", "Water don rush"]
+
+// Returns Ada's phone, synced once she has written posts 1 to 4.
+fn phone_with_the_news(limit: Int = 10) -> Phone {
+  ada = post_the_news()
+  _ = post(ada, "Rain dey fall for Ikeja, carry umbrella")
+  var phone = Phone(ada, limit)
+  expect phone.sync() == :whole
+  phone
+}
+
+fn change_the_news(ada: TestClient, removed: [Int], added: [Int]) {
+  for id in removed { expect ada.delete("/posts/{id}").status() == 204 }
+  for id in added { expect post(ada, later_news[id - 5]) == id }
+}
+
+// A patch's steps, with "5 at 0" for an insert of post 5, and the JSON of any other.
+fn steps_in(reply: Reply) -> List<Text> {
+  json.parse(reply.body).at("patch").item(2).items().map(step => {
+    at = step.at("i").item(0).opt_int() else return copy step.json()
+    "{step.at("i").item(1).at("i").int()} at {at}"
+  })
+}
+
+test "a new post comes before a removal" with scenarios {
+  with_server(() => {
+    var phone = phone_with_the_news()
+    change_the_news(phone.owner, removed: [2], added: [5])
+    reply = phone.ask()
+    expect reply.bytes().size == 139 and steps_in(reply) == ["5 at 0", `{"r":3}`]
+    expect phone.receive(reply) == :patch and phone.ids() == [5, 4, 3, 1]
+  })
+}
+
+test "new posts come best first, and a removal goes ahead of one only to make its room"
+    with scenarios {
+  (limit, steps) = each(
+    (10, ["7 at 0", "6 at 1", "5 at 2", `{"r":5}`, `{"r":5}`]),
+    (7, ["7 at 0", "6 at 1", "5 at 2", `{"r":5}`, `{"r":5}`]),
+    (6, ["7 at 0", "6 at 1", `{"r":4}`, "5 at 2", `{"r":5}`]),
+    (5, ["7 at 0", `{"r":3}`, "6 at 1", `{"r":4}`, "5 at 2"]),
+  )
+  with_server(() => {
+    var phone = phone_with_the_news(limit)
+    change_the_news(phone.owner, removed: [1, 2], added: [5, 6, 7])
+    reply = phone.ask()
+    expect steps_in(reply) == steps.map(step => copy step)
+    expect phone.receive(reply) == :patch and phone.ids() == [7, 6, 5, 4, 3]
+  })
+}
+
+test "a full phone gives up one post at a time, each just before a new one" with scenarios {
+  with_server(() => {
+    var phone = phone_with_the_news(limit: 4)
+    change_the_news(phone.owner, removed: [], added: [5, 6])
+    reply = phone.ask()
+    expect steps_in(reply) == [`{"r":2}`, "6 at 0", `{"r":3}`, "5 at 1"]
+    expect phone.receive(reply) == :patch and phone.ids() == [6, 5, 4, 3]
+  })
+}
+
+test "a count and a move allow for a post that's still to be removed" with scenarios {
+  with_server(() => {
+    var phone = phone_with_the_news()
+    change_the_news(phone.owner, removed: [3], added: [5])
+    _ = react(sign_up("bayo"), 1)
+    reply = phone.ask()
+    expect steps_in(reply) == [`{"c":[3,1]}`, `{"m":[3,0]}`, "5 at 1", `{"r":3}`]
+    expect phone.receive(reply) == :patch
+    expect phone.posts.map(shown => (shown.id, shown.reactions)) == [(1, 1), (5, 0), (4, 0), (2, 0)]
+  })
+}
+
+test "a new preview costs nothing for a post that's still to be removed" with scenarios {
+  with_server(() => {
+    var phone = phone_with_the_news()
+    phone.set_preview(20)
+    change_the_news(phone.owner, removed: [3], added: [5])
+    expect phone.quote(180) == 181
+    reply = phone.ask_for_at_most(181)
+    expect reply.bytes().size == 181
+    expect steps_in(reply) == [`{"k":[0,20]}`, `{"k":[2,19]}`, `{"k":[3,20]}`, "5 at 0", `{"r":2}`]
+    expect phone.receive(reply) == :patch and phone.ids() == [5, 4, 2, 1]
+    expect texts_on(phone)[0] == ("Market go open by ei", 3)
+  })
+}
+
+test "a limit that was raised gives the inserts room at once" with scenarios {
+  with_server(() => {
+    var phone = phone_with_the_news(limit: 3)
+    phone.set_limit(10)
+    change_the_news(phone.owner, removed: [3], added: [5])
+    reply = phone.ask()
+    expect steps_in(reply) == ["5 at 0", "1 at 4", `{"r":2}`]
+    expect phone.receive(reply) == :patch and phone.ids() == [5, 4, 2, 1]
+  })
+}
+
+test "new posts come first after a lost reply and a restart" with scenarios {
+  with_server(() => {
+    var phone = phone_with_the_news()
+    change_the_news(phone.owner, removed: [2], added: [5])
+    _ = phone.ask()  // The reply is lost.
+    change_the_news(phone.owner, removed: [4], added: [6])
+    kill()
+    start([])
+
+    reply = phone.ask()
+    expect steps_in(reply) == ["6 at 0", "5 at 1", `{"r":2}`, `{"r":3}`]
+    expect phone.receive(reply) == :patch and phone.ids() == [6, 5, 3, 1]
+  })
+}
+
+test "a removal or a new post by itself is one step" with scenarios {
+  with_server(() => {
+    var phone = phone_with_the_news()
+    change_the_news(phone.owner, removed: [2], added: [])
+    expect sync_steps(edit phone) == `[{"r":2}]`
+    change_the_news(phone.owner, removed: [], added: [5])
+    reply = phone.ask()
+    expect steps_in(reply) == ["5 at 0"] and phone.receive(reply) == :patch
+    expect phone.sync() == :nothing
+  })
+}
+
+test "a phone that keeps none of its posts gets the whole list" with scenarios {
+  with_server(() => {
+    var phone = phone_with_the_news()
+    change_the_news(phone.owner, removed: [1, 2, 3, 4], added: [5])
+    reply = phone.ask()
+    expect reply.bytes().size == 107 and phone.receive(reply) == :whole and phone.ids() == [5]
+  })
+}
+
 // The next two tests find each route by themselves, starting from the requests that are sent here.
 fn set_up_customer(name: Str) -> Customer {
   (owner, spare) = (sign_up(name), log_in(name))

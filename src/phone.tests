@@ -96,9 +96,12 @@ fn Phone.apply(edit self, body: Str) -> Received {
 
   expect update.at("patch").item(0).text() == @version
   held = @ids()
-  var recut = Set<Int>()
-  for step in update.at("patch").item(2).items() {
+  steps = update.at("patch").item(2).items()
+  is_insert = steps.map(step => step.at("i").item(0).opt_int() is not none)
+  var recut = Set<Int>(), inserted = List<Int>()
+  for i, step in steps {
     if step.at("r").opt_int() is some(at) {
+      if is_insert[i..].has(true) { expect @posts.size == @limit and is_insert[i + 1] }
       @posts.remove(at)
     } else if step.at("c").item(0).opt_int() is some(at) {
       @posts[at].reactions = step.at("c").item(1).int()
@@ -118,10 +121,12 @@ fn Phone.apply(edit self, body: Str) -> Received {
     } else {
       post = shown_in(step.at("i").item(1))
       expect not held.has(post.id)
+      inserted.push(post.id)
       @insert(step.at("i").item(0).int(), post)
     }
   }
 
+  expect inserted == @ids().filter(id => not held.has(id))
   @version = update.at("patch").item(1).text()
   :patch
 }

@@ -58,9 +58,13 @@ class Phone:
         elif kind == "patch":
             base, version, steps = update["patch"]
             assert base == self.version
+            held = {post["i"] for post in self.posts}
             for step in steps:
                 self.apply(step)
-                assert len(self.posts) <= LIMIT
+                # This phone is always full, so it gives up only one post at a time.
+                assert LIMIT - 1 <= len(self.posts) <= LIMIT
+            inserted = [step["i"][1] for step in steps if "i" in step]
+            assert inserted == [post for post in self.posts if post["i"] not in held]
             self.version = version
         return kind
 
