@@ -218,26 +218,66 @@ fn rearrange(ranks: [Size?], feed: [Card], limit: Size) -> List<Step> {
   kept = ranks.filter_map(rank => rank)
   unmoved = longest_run(kept)
   var steps = List<Step>(), shown = copy ranks, settled = unmoved.map(at => kept[at])
+  proof staying_fit(ranks, feed.size)
+  proof run_is_settled(ranks, unmoved, feed.size)
   for rank in 0..feed.size {
     // The settled posts are always in the feed's order, and by the end every post is settled.
     invariant is_settled(shown, settled, feed.size)
       and every above in 0..rank { settled.has(above) }
+    invariant every each in ranks { each is none or shown.has(each) }
+
+    invariant shown.size <= limit and leads_to(ranks, steps, shown, feed, limit)
+    invariant inserts_only_others(steps, ranks, feed)
+    invariant steps.count(step => step is :move(_, _)) + steps.count(step => step is :insert(_, _))
+      == settled.size - unmoved.size
+    invariant steps.count(step => step is :insert(_, _)) == shown.size - leaving(shown) - kept.size
+    invariant steps.count(step => step is :remove(_)) == leaving(ranks) - leaving(shown)
 
     if settled.has(rank) { continue }
-    if shown.size == limit and not shown.has(rank) { steps.push(remove_one(edit shown)) }
+    proof staying_fit(shown, feed.size)
+    if shown.size == limit and not shown.has(rank) {
+      steps.push(remove_one(edit shown, proof_only(feed), proof_only(settled)))
+    }
 
     step = settle(edit shown, rank, feed, proof_only(settled))
     steps.push(step)
     settled.push(rank)
   }
 
-  while shown.size > feed.size { steps.push(remove_one(edit shown)) }
+  proof staying_fit(shown, feed.size)
+  while shown.size > feed.size {
+    invariant is_settled(shown, settled, feed.size) and shown.size == feed.size + leaving(shown)
+    invariant shown.size <= limit and leads_to(ranks, steps, shown, feed, limit)
+    invariant inserts_only_others(steps, ranks, feed)
+    invariant steps.count(step => step is :move(_, _)) + steps.count(step => step is :insert(_, _))
+      == settled.size - unmoved.size
+    invariant steps.count(step => step is :insert(_, _)) == feed.size - kept.size
+    invariant steps.count(step => step is :remove(_)) == leaving(ranks) - leaving(shown)
 
+    steps.push(remove_one(edit shown, proof_only(feed), proof_only(settled)))
+  }
+
+  proof all_settled(shown, settled, feed.size)
   steps
 }
 
 // Removes the top one of the posts that have left the feed, and returns the step that does so.
-fn remove_one(edit shown: List<Size?>) -> Step {
+fn remove_one(
+  edit shown: List<Size?>,
+  feed: ProofOnly<List<Card>>,
+  settled: ProofOnly<List<Size>>,
+) -> Step {
+  proved require leaving(shown) > 0 and is_settled(shown, settled, feed.size)
+  claim result is :remove(_) and is_settled(shown, settled, feed.size)
+  claim shown.size == (old shown).size - 1 and leaving(shown) == leaving(old shown) - 1
+  claim every kept in old shown { kept is none or shown.has(kept) }
+  claim every kept in shown { (old shown).has(kept) }
+  claim every phone: [Card] {
+    if shows(phone, old shown, feed) {
+      after_step(phone, result) is some(after) and shows(after, shown, feed)
+    }
+  }
+
   at = shown.find(none) else panic("the feed fits, so some post has left it")
   shown.remove(at)
   :remove(at)
@@ -252,7 +292,7 @@ fn settle(
 ) -> Step {
   proved require rank < feed.size and is_settled(shown, settled, feed.size)
   proved require not settled.has(rank) and (rank == 0 or settled.has(rank - 1))
-  claim is_settled(shown, settled + [rank], feed.size)
+  claim is_settled(shown, settled + [rank], feed.size) and leaving(shown) == leaving(old shown)
   claim every kept in old shown { shown.has(kept) }
   claim every phone: [Card] {
     if shows(phone, old shown, feed) {
@@ -261,7 +301,7 @@ fn settle(
   }
 
   claim match result {
-    :move(_, _) => shown.size == (old shown).size
+    :move(_, _) => shown.size == (old shown).size and (old shown).has(rank)
     :insert(_, card) =>
       shown.size == (old shown).size + 1 and card == feed[rank] and not (old shown).has(rank)
     else => false

@@ -21,6 +21,15 @@ spec fn shows(phone: [Card], ranks: [Size?], feed: [Card]) -> Bool {
   }
 }
 
+// `steps` take any phone from `ranks` to `shown`, within the limit.
+spec fn leads_to(ranks: [Size?], steps: [Step], shown: [Size?], feed: [Card], limit: Int) -> Bool {
+  every phone: [Card] {
+    if shows(phone, ranks, feed) {
+      replay(phone, steps, limit) is some(after) and shows(after, shown, feed)
+    }
+  }
+}
+
 spec fn inserts_only_others(steps: [Step], ranks: [Size?], feed: [Card]) -> Bool {
   every step in steps {
     if step is :insert(_, card) {
@@ -43,6 +52,35 @@ spec fn is_settled(shown: [Size?], settled: [Size], count: Int) -> Bool {
     }
 }
 
+proof fn staying_are_ranks(ranks: [Size?], count: Int) {
+  require are_ranks(ranks, count)
+  claim staying(ranks).size == ranks.size - leaving(ranks)
+  claim staying(ranks).all_distinct(rank => rank)
+  claim every rank: Size { staying(ranks).has(rank) == ranks.has(rank) }
+
+  if ranks.size > 0 { staying_are_ranks(ranks[..ranks.size - 1], count) }
+}
+
+// The posts that stay fill the feed just when every rank is among them.
+proof fn staying_fit(ranks: [Size?], count: Size) {
+  require are_ranks(ranks, count)
+  claim staying(ranks).size == ranks.size - leaving(ranks) <= count
+  claim (staying(ranks).size == count) == every rank in 0..count { ranks.has(rank) }
+
+  staying_are_ranks(ranks, count)
+  pigeonhole_in_range(staying(ranks), rank => rank, 0, count)
+  if every rank in 0..count { ranks.has(rank) } {
+    pigeonhole(range_list(0, count), rank => rank, staying(ranks).map(rank => Int(rank)))
+  }
+}
+
+proof fn run_is_settled(ranks: [Size?], run: [Size], count: Int) {
+  require are_ranks(ranks, count), is_run(staying(ranks), run)
+  claim is_settled(ranks, run.map(at => staying(ranks)[at]), count)
+
+  staying_are_ranks(ranks, count)
+}
+
 proof fn placed(shown: [Size?], settled: [Size], to: Int, rank: Size, count: Int) {
   require is_settled(shown, settled, count),
     0 <= to <= shown.size,
@@ -63,4 +101,8 @@ proof fn all_settled(shown: [Size?], settled: [Size], count: Size) {
   require is_settled(shown, settled, count), every rank in 0..count { settled.has(rank) }
   require leaving(shown) == 0
   claim shown.size == count and settled.size <= count and every i in 0..count { shown[i] == i }
+
+  staying_fit(shown, count)
+  pigeonhole_in_range(settled, rank => rank, 0, count)
+  prove every i in 0..count { i < shown.size and shown[i] == i }
 }
