@@ -4,7 +4,7 @@
 import ./card { Card, has_no_repeats, Seen }
 import ./longest_run { is_run, longest_run }
 import ./step {
-  after_step, extended, replay, replay_joined, replay_with_more_room, shortened, Step,
+  after_step, extended, replay, replay_joined, replay_with_more_room, shortened, size_after, Step,
   with_inserted,
 }
 
@@ -55,6 +55,25 @@ spec fn has_new_cut(seen: Seen, feed: [Card]) -> Bool {
   any card in feed { card.id == seen.id and card.left_out != seen.left_out }
 }
 
+spec fn inserted_by(steps: [Step]) -> [Card] {
+  steps.filter_map(step => if step is :insert(_, card) { some(card) } else { none })
+}
+
+// A removal comes ahead of an insert only when the phone is full, and then an insert is next.
+spec fn removes_late(size: Int, steps: [Step], limit: Int) -> Bool {
+  every later in 0..steps.size {
+    every at in 0..later {
+      if steps[at] is :remove(_) and steps[later] is :insert(_, _) {
+        size_after(size, steps[..at]) == limit and steps[at + 1] is :insert(_, _)
+      }
+    }
+  }
+}
+
+spec fn never_holds_under(size: Int, steps: [Step], least: Int) -> Bool {
+  every done in 0..=steps.size { size_after(size, steps[..done]) >= least }
+}
+
 // Where a held text is shorter than the feed's, it ends between two of that one's characters.
 fn is_cut_cleanly(seen: Seen, feed: [Card]) -> Bool {
   seen.left_out == 0 or feed.all(card => {
@@ -102,8 +121,19 @@ pub fn steps_between(held: [Seen], feed: [Card], limit: Size) -> List<Step> {
     }
   }
 
+  // The new posts come in the feed's order, and none waits for a removal that could have come
+  // later.
+  claim inserted_by(result) == feed.filter(card => not held.any(seen => seen.id == card.id))
+  claim removes_late(held.size, result, limit)
+
+  // Wherever the line drops, the phone has at least as many posts as it began with or will end
+  // with, or else it's just one short of full.
+  claim never_holds_under(held.size, result, min(min(held.size, feed.size), limit - 1))
+
   (first, ranks) = update_in_place(held, feed)
   second = rearrange(ranks, feed, limit)
+  proof after_updates(held.size, first, second, limit, min(min(held.size, feed.size), limit - 1))
+  proof new_cards_are(ranks, held, feed, feed.size)
   prove every phone: [Card] {
     if is_remembered_as(phone, held, feed) { replay(phone, first + second, limit) == some(feed) }
   } by {
@@ -215,6 +245,10 @@ fn rearrange(ranks: [Size?], feed: [Card], limit: Size) -> List<Step> {
     }
   }
 
+  claim inserted_by(result) == new_cards(ranks, feed, feed.size)
+  claim removes_late(ranks.size, result, limit)
+  claim never_holds_under(ranks.size, result, min(min(ranks.size, feed.size), limit - 1))
+
   kept = ranks.filter_map(rank => rank)
   unmoved = longest_run(kept)
   var steps = List<Step>(), shown = copy ranks, settled = unmoved.map(at => kept[at])
@@ -232,8 +266,15 @@ fn rearrange(ranks: [Size?], feed: [Card], limit: Size) -> List<Step> {
       == settled.size - unmoved.size
     invariant steps.count(step => step is :insert(_, _)) == shown.size - leaving(shown) - kept.size
     invariant steps.count(step => step is :remove(_)) == leaving(ranks) - leaving(shown)
+    invariant inserted_by(steps) == new_cards(ranks, feed, rank)
+    invariant every each in rank..feed.size {
+      if shown.has(each) { ranks.has(each) }
+    }
+
+    invariant only_makes_room(ranks.size, steps, limit)
 
     if settled.has(rank) { continue }
+    spec before = steps
     proof staying_fit(shown, feed.size)
     if shown.size == limit and not shown.has(rank) {
       steps.push(remove_one(edit shown, proof_only(feed), proof_only(settled)))
@@ -242,9 +283,11 @@ fn rearrange(ranks: [Size?], feed: [Card], limit: Size) -> List<Step> {
     step = settle(edit shown, rank, feed, proof_only(settled))
     steps.push(step)
     settled.push(rank)
+    proof room_made(ranks.size, before, steps, limit)
   }
 
   proof staying_fit(shown, feed.size)
+  spec placing = steps
   while shown.size > feed.size {
     invariant is_settled(shown, settled, feed.size) and shown.size == feed.size + leaving(shown)
     invariant shown.size <= limit and leads_to(ranks, steps, shown, feed, limit)
@@ -253,11 +296,13 @@ fn rearrange(ranks: [Size?], feed: [Card], limit: Size) -> List<Step> {
       == settled.size - unmoved.size
     invariant steps.count(step => step is :insert(_, _)) == feed.size - kept.size
     invariant steps.count(step => step is :remove(_)) == leaving(ranks) - leaving(shown)
+    invariant ends_with_removals(steps, placing) and inserted_by(steps) == inserted_by(placing)
 
     steps.push(remove_one(edit shown, proof_only(feed), proof_only(settled)))
   }
 
   proof all_settled(shown, settled, feed.size)
+  proof removed_last(ranks.size, placing, steps, limit, feed.size)
   steps
 }
 
@@ -294,6 +339,7 @@ fn settle(
   proved require not settled.has(rank) and (rank == 0 or settled.has(rank - 1))
   claim is_settled(shown, settled + [rank], feed.size) and leaving(shown) == leaving(old shown)
   claim every kept in old shown { shown.has(kept) }
+  claim every kept in shown { kept == rank or (old shown).has(kept) }
   claim every phone: [Card] {
     if shows(phone, old shown, feed) {
       after_step(phone, result) is some(after) and shows(after, shown, feed)

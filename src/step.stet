@@ -64,6 +64,21 @@ pub spec fn replay(cards: [Card], steps: [Step], limit: Int) -> [Card]? {
   if after.size <= limit { after } else { none }
 }
 
+// How many posts a phone holds after the steps, if it began with `size`.
+pub spec fn size_after(size: Int, steps: [Step]) -> Int {
+  size + steps.count(step => step is :insert(_, _)) - steps.count(step => step is :remove(_))
+}
+
+pub proof fn size_after_matches_replay(cards: [Card], steps: [Step], limit: Int) {
+  claim if replay(cards, steps, limit) is some(after) {
+    after.size == size_after(cards.size, steps)
+  }
+
+  if steps.size > 0 {
+    size_after_matches_replay(cards, steps[..steps.size - 1], limit)
+  }
+}
+
 pub proof fn replay_with_more_room(cards: [Card], steps: [Step], limit: Int, larger: Int) {
   require limit <= larger, replay(cards, steps, limit) is not none
   claim replay(cards, steps, larger) == replay(cards, steps, limit)

@@ -106,3 +106,85 @@ proof fn all_settled(shown: [Size?], settled: [Size], count: Size) {
   pigeonhole_in_range(settled, rank => rank, 0, count)
   prove every i in 0..count { i < shown.size and shown[i] == i }
 }
+
+// The posts that the phone lacks, among the feed's first `count`.
+spec fn new_cards(ranks: [Size?], feed: [Card], count: Int) -> [Card] {
+  if count <= 0 or count > feed.size { return [] }
+  above = new_cards(ranks, feed, count - 1)
+  if ranks.any(each => each is some(rank) and rank == count - 1) {
+    above
+  } else {
+    above + [feed[count - 1]]
+  }
+}
+
+proof fn new_cards_are(ranks: [Size?], held: [Seen], feed: [Card], count: Size) {
+  require count <= feed.size
+  require every rank in 0..count {
+    ranks.has(rank) == held.any(seen => seen.id == feed[rank].id)
+  }
+
+  claim new_cards(ranks, feed, count)
+    == feed[..count].filter(card => not held.any(seen => seen.id == card.id))
+
+  if count > 0 { new_cards_are(ranks, held, feed, count - 1) }
+}
+
+// Each removal is from a full phone, and an insert is next.
+spec fn only_makes_room(size: Int, steps: [Step], limit: Int) -> Bool {
+  every at in 0..steps.size {
+    if steps[at] is :remove(_) {
+      size_after(size, steps[..at]) == limit and steps.get(at + 1) is some(:insert(_, _))
+    }
+  }
+}
+
+spec fn ends_with_removals(steps: [Step], start: [Step]) -> Bool {
+  start.is_prefix_of(steps) and every at in start.size..steps.size { steps[at] is :remove(_) }
+}
+
+proof fn room_made(size: Int, before: [Step], steps: [Step], limit: Int) {
+  require only_makes_room(size, before, limit), before.is_prefix_of(steps)
+  require every at in before.size..steps.size {
+    if steps[at] is :remove(_) {
+      at == before.size
+        and size_after(size, before) == limit
+        and steps.get(at + 1) is some(:insert(_, _))
+    }
+  }
+
+  claim only_makes_room(size, steps, limit)
+}
+
+proof fn removed_last(size: Int, start: [Step], steps: [Step], limit: Int, end: Int) {
+  require only_makes_room(size, start, limit), ends_with_removals(steps, start)
+  require size_after(size, steps) == end
+  claim removes_late(size, steps, limit)
+  claim never_holds_under(size, steps, min(min(size, end), limit - 1))
+
+  prove every done in 0..=steps.size {
+    size_after(size, steps[..done]) >= min(min(size, end), limit - 1)
+  } by {
+    if done <= start.size {
+      stays_full(size, start, limit, done)
+    } else {
+      count_join(steps[..done], steps[done..], step => step is :insert(_, _))
+      count_join(steps[..done], steps[done..], step => step is :remove(_))
+    }
+  }
+}
+
+proof fn stays_full(size: Int, steps: [Step], limit: Int, done: Int) {
+  require only_makes_room(size, steps, limit), 0 <= done <= steps.size
+  claim size_after(size, steps[..done]) >= min(size, limit - 1)
+
+  if done > 0 { stays_full(size, steps, limit, done - 1) }
+}
+
+// Steps that neither add nor remove a post can go first.
+proof fn after_updates(size: Int, first: [Step], second: [Step], limit: Int, least: Int) {
+  require every step in first { step is not :insert(_, _) | :remove(_) }
+  require removes_late(size, second, limit), never_holds_under(size, second, least)
+  claim removes_late(size, first + second, limit), never_holds_under(size, first + second, least)
+  claim inserted_by(first + second) == inserted_by(second)
+}
