@@ -161,24 +161,6 @@ proof fn removed_last(size: Int, start: [Step], steps: [Step], limit: Int, end: 
   require size_after(size, steps) == end
   claim removes_late(size, steps, limit)
   claim never_holds_under(size, steps, min(min(size, end), limit - 1))
-
-  prove every done in 0..=steps.size {
-    size_after(size, steps[..done]) >= min(min(size, end), limit - 1)
-  } by {
-    if done <= start.size {
-      stays_full(size, start, limit, done)
-    } else {
-      count_join(steps[..done], steps[done..], step => step is :insert(_, _))
-      count_join(steps[..done], steps[done..], step => step is :remove(_))
-    }
-  }
-}
-
-proof fn stays_full(size: Int, steps: [Step], limit: Int, done: Int) {
-  require only_makes_room(size, steps, limit), 0 <= done <= steps.size
-  claim size_after(size, steps[..done]) >= min(size, limit - 1)
-
-  if done > 0 { stays_full(size, steps, limit, done - 1) }
 }
 
 // Steps that neither add nor remove a post can go first.
