@@ -1,6 +1,6 @@
 # Feed patches for small phones
 
-An HTTP service that keeps a short ranked feed current on a low-end phone. It remembers the recent versions of each phone's list, and sends only the removals, changed counts, moves and inserts that lead to the current one. If the whole list is smaller, it sends that. A reader can take only previews of posts, buy the rest of one, and cap what a sync costs.
+An HTTP service that keeps a short ranked feed current on a low-end phone. It remembers the recent versions of each phone's list, and sends only the inserts, moves, removals and changed counts that lead to the current one. If the whole list is smaller, it sends that. A reader can take only previews of posts, buy the rest of one, and cap what a sync costs.
 
 ## Running it
 
@@ -69,6 +69,12 @@ Apply the steps in order, each as it's read. A position counts from 0, in the li
 
 A POST is `{"i":id,"n":reactions,"a":author,"o":topic,"w":seconds since 1970,"t":text}`. One that was cut also has `"x"`, the number of bytes left out.
 
+The steps come in an order that keeps the list as full as it can be:
+
+- The inserts come in the feed's order, best first.
+- The inserts come before the removals, except that a phone never holds more than its limit. When it's at its limit, one removal comes just before the insert that needs the room. So a full phone gets a removal and an insert in turn.
+- Counts, moves, `e` and `k` may come anywhere, and the removals may be in any order among themselves.
+
 If a reply is lost, sync again with the same `have`. Ignore a patch whose FROM isn't the version that you hold. Clear your saved version before you change the list, and save the new one when you're done, so that a phone which dies halfway gets a whole list.
 
 ### Previews
@@ -87,7 +93,7 @@ Ask the reader, and if they agree, send the same sync with `max` set to the cost
 ### Proved
 - **The feed** (src/feed.stet) is the reader's highest-scoring posts, best first, and is short of the limit only if there are no more. Each is a stored post with its current count, so none has been removed, and none comes twice. Its text is the longest start of the post that fits the preview and splits no code point, or all of it if there's no preview, and it has the true number of bytes left out. Being newer or getting a reaction never lowers a score.
 - **A sync** (src/plan.stet, src/sync.stet) starts from the list that `have` names on that device, and saves the feed under the version that it sends, before it replies. It keeps the version in use, and may forget others but never alters one. It changes nothing outside that device. It answers 204 just when a phone that holds the named list has exactly the feed. Otherwise it chooses the whole list or the patch, whichever has the smaller body, and the patch if they tie. It sends that unless the body is over the cap, and then it answers 412. Every remembered list fits the limit.
-- **A patch** (src/patch.stet, src/update.stet), as read back from its JSON, turns the phone's list into exactly the feed, and the phone is within its limit after every step. It inserts no post that the phone holds, and adds to the held texts only as many bytes as they lack. It has one step for each post that left, came, has a new count or is cut elsewhere, and otherwise only moves, and no larger set of posts could have been left unmoved. A whole list reads back as the feed.
+- **A patch** (src/patch.stet, src/update.stet), as read back from its JSON, turns the phone's list into exactly the feed, and the phone is within its limit after every step. It inserts no post that the phone holds, and adds to the held texts only as many bytes as they lack. It has one step for each post that left, came, has a new count or is cut elsewhere, and otherwise only moves, and no larger set of posts could have been left unmoved. Its inserts are in the feed's order. A removal comes ahead of an insert only when the phone is at its limit, and then the next step is an insert. So after any step, the phone has at least as many posts as it began with or will end with, or is just one short of its limit. A whole list reads back as the feed.
 - **The rest of a post** (src/rest.stet): a text that a phone was sent, followed by the rest from that text's size, is exactly the post. It's refused just when the post isn't stored, or the position is outside the text or inside a code point.
 - **Every route and job** (src/state.stet) keeps these rules. A post is never edited and its id is never reused, so a copy on a phone can differ only in its count and in where it's cut, however old it is. Only its author or a moderator removes a post. It's ranked for as long as it's stored, and its count matches its reactions. A post is stored under its writer's id, and a new one isn't blank. Members change only their own phones and topics, and their own reactions to a stored post. The code that removes a post lets its author or a moderator do so, and removes no other.
 - **Bans** (src/state.stet, src/bans.stet): no route or job adds a post or a reaction for a member whose ban is stored, and only a moderator's change can add or remove a ban. The code that sets a ban lets any moderator do so, and changes nobody else's.
@@ -106,6 +112,7 @@ Every change is also tested against `State.rules` as it runs, so a bug would sav
 ### Only tested
 - The formula for a post's score, apart from the twelve hours for a followed topic.
 - That a device keeps the versions that were sent or quoted most recently, and no more than eight.
+- That a patch changes counts and texts first, and removes posts from the top down.
 - That the JSON uses the letters shown above, is put into the reply unchanged, and is measured correctly when the smaller reply is chosen and the cap is applied.
 - That `max` and `from` are read correctly, that a 412's JSON has the cost, that the same sync then costs just what was quoted, and that a 204 is within any cap.
 - The limit of 120 posts an hour.
