@@ -91,25 +91,61 @@ Ask the reader, and if they agree, send the same sync with `max` set to the cost
 
 ## How sure it is
 ### Proved
-- **The feed** (src/feed.stet) is the reader's highest-scoring posts, best first, and is short of the limit only if there are no more. Each is a stored post with its current count, so none has been removed, and none comes twice. Its text is the longest start of the post that fits the preview and splits no code point, or all of it if there's no preview, and it has the true number of bytes left out. Being newer or getting a reaction never lowers a score.
-- **A sync** (src/plan.stet, src/sync.stet) starts from the list that `have` names on that device, and saves the feed under the version that it sends, before it replies. It keeps the version in use, and may forget others but never alters one. It changes nothing outside that device. It answers 204 just when a phone that holds the named list has exactly the feed. Otherwise it chooses the whole list or the patch, whichever has the smaller body, and the patch if they tie. It sends that unless the body is over the cap, and then it answers 412. Every remembered list fits the limit.
-- **A patch** (src/patch.stet, src/update.stet), as read back from its JSON, turns the phone's list into exactly the feed, and the phone is within its limit after every step. It inserts no post that the phone holds, and adds to the held texts only as many bytes as they lack. It has one step for each post that left, came, has a new count or is cut elsewhere, and otherwise only moves, and no larger set of posts could have been left unmoved. Its inserts are in the feed's order. A removal comes ahead of an insert only when the phone is at its limit, and then the next step is an insert. So after any step, the phone has at least as many posts as it began with or will end with, or is just one short of its limit. A whole list reads back as the feed.
-- **The rest of a post** (src/rest.stet): a text that a phone was sent, followed by the rest from that text's size, is exactly the post. It's refused just when the post isn't stored, or the position is outside the text or inside a code point.
-- **Every route and job** (src/state.stet) keeps these rules. A post is never edited and its id is never reused, so a copy on a phone can differ only in its count and in where it's cut, however old it is. Only its author or a moderator removes a post. It's ranked for as long as it's stored, and its count matches its reactions. A post is stored under its writer's id, and a new one isn't blank. Members change only their own phones and topics, and their own reactions to a stored post. The code that removes a post lets its author or a moderator do so, and removes no other.
-- **Bans** (src/state.stet, src/bans.stet): no route or job adds a post or a reaction for a member whose ban is stored, and only a moderator's change can add or remove a ban. The code that sets a ban lets any moderator do so, and changes nobody else's.
-- **Privacy** (src/privacy.stet): adding, changing or removing someone else's phone or topics makes no difference to the phones or topics that are read for you, or to your sync's feed, versions or refusal.
+**The feed** (src/feed.stet, src/ranking.stet)
+- It's the reader's highest-scoring posts, best first. It's short of the limit only if there are no more.
+- Each post has its current count. None has been removed, and none comes twice.
+- Each text is the longest start of the post that fits the preview and splits no code point, or the whole post if there's no preview. The number of bytes left out is right.
+- Being newer or getting a reaction never lowers a score.
+
+**A sync** (src/plan.stet, src/sync.stet, src/device.stet)
+- It starts from the list that `have` names on that device. Before it replies, it saves the feed under the version that it sends.
+- It keeps the version that this request's `have` names. It may forget any other, but never alters one, and changes nothing outside that device.
+- It chooses 204 if the named list is remembered and is exactly the feed, and only then.
+- Otherwise it chooses the smaller of the whole list and the patch, and the patch if they tie. If the named list isn't remembered, it chooses the whole list.
+- It sends what it chose, or 412 if that's over the cap.
+- Every remembered list fits the device's limit.
+
+**A patch** (src/patch.stet, src/update.stet)
+- Read back from its JSON, it turns the phone's list into exactly the feed. A whole list reads back as the feed too.
+- The phone is within its limit after every step.
+- It inserts no post that the phone holds, and adds to the held texts only the bytes that they lack.
+- Apart from moves, it has just one step for each post that left, each post that came, each new count and each text that's cut at a new place.
+- It moves as few posts as it can.
+- Its inserts come best first. A removal comes before an insert only when the phone is at its limit, and then the next step is an insert.
+- Partway through, the list is never shorter than both the old list and the new one, except that a full phone may be one post short.
+
+**The rest of a post** (src/rest.stet)
+- A text that a phone was sent, followed by its rest, is exactly the post.
+- The rest is refused if the post isn't stored, or the position is outside the text or inside a code point, and only then.
+
+**Posts and reactions,** on every route and background job (src/state.stet, src/removals.stet)
+- A post is never edited, and its id is never reused. So a phone's copy of a stored post can differ only in its count and in where it's cut.
+- A post is stored under the account that wrote it, and a new one isn't blank.
+- Every stored post is ranked, and its count is the number of its reactions.
+- Members change only their own reactions to a stored post.
+- A post's author or a moderator can remove it, and nobody else can. That removes no other post.
+
+**Bans** (src/state.stet, src/bans.stet)
+- While a member's ban is stored, no route or job adds a post or a reaction for them.
+- Any moderator can set or lift a ban, and nobody else can. That changes no other member's ban.
+
+**Privacy** (src/privacy.stet, src/state.stet)
+- Members change only their own phones and topics.
+- Other members' phones and topics make no difference to the phones and topics that are read for you. Nor do they affect your sync's feed, its versions, or whether your device is found.
 
 ### Where the proofs stop
-- They're about calls that return. That a sync finishes, and doesn't panic, is only tested.
-- They take the store's word for its tables and indexes, and trust the server library to say who is calling, and to compress and send the reply. That each handler passes on its caller, and does nothing besides calling the proved code, is only tested.
-- No one claim spans a phone's life. Each sync is proved to leave what the next one needs, if the phone follows "What a phone does" and no random version name is drawn twice.
-- The rules about ranked posts, counts and others' reactions, and that a sync leaves what the next one needs, assume `State.is_valid`. That's proved of a new server and kept by every change, but isn't checked of data that an earlier build saved.
+- They're about calls that return. That a sync finishes, and doesn't panic, is only tested. A request can also get an error, as when the disk is full.
+- They trust the store to keep its tables and indexes, and the server library to say who is calling, and to compress and send the reply.
+- They don't cover restoring a backup, after which a post's id can be used again. Until a phone syncs, the rest of a post that it holds may then come from another post.
+- They cover one sync at a time. Each is proved to leave what the next one needs, if the phone follows "What a phone does" and no random version name is drawn twice.
+- Some assume that the stored posts, rankings and counts already agree (`State.is_valid`). That's proved of a new server and kept by every change, but isn't checked of data that an earlier build saved. The rules about ranked posts, counts, others' reactions and what a sync leaves for the next all rely on it.
 - The privacy proof leaves out timing, the quotas, and any trace that registering a phone, forgetting one or following a topic might leave in public data.
 
 ### Checked on every call
 Every change is also tested against `State.rules` as it runs, so a bug would save nothing. The quotas on posts, reactions and devices have only that check. That a list read from the store repeats no post, and that no text to be extended ends inside a code point, is checked before a patch is made from it.
 
 ### Only tested
+- That each route passes its own caller to the proved code, and does nothing besides.
 - The formula for a post's score, apart from the twelve hours for a followed topic.
 - That a device keeps the versions that were sent or quoted most recently, and no more than eight.
 - That a patch changes counts and texts first, and removes posts from the top down.
@@ -117,7 +153,8 @@ Every change is also tested against `State.rules` as it runs, so a bug would sav
 - That `max` and `from` are read correctly, that a 412's JSON has the cost, that the same sync then costs just what was quoted, and that a 204 is within any cap.
 - The limit of 120 posts an hour.
 - Which names may join, and which characters count as blank.
-- That the other routes accept a valid request and save what was asked, such as a phone's limit and preview or a post's text and author's name, and that only the admin appoints moderators.
+- That the other routes accept a valid request and save what was asked, such as a phone's limit and preview or a post's text and author's name.
+- Who is a moderator: that a new member isn't one, that only the admin appoints one, and that a dismissed one loses the right.
 - That a ban falls on the member who was named and never on a moderator, that an appointment lifts it, and that a banned member can still do everything else.
 - That version names are long enough not to repeat, among 20,000.
 - Crashes, lost replies and requests at the same time, including a removal or a new preview that races a sync, and a ban that races a post.
