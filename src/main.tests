@@ -192,6 +192,26 @@ test "a member has at most 20 devices" with scenarios {
   })
 }
 
+test "a member's phones can hold 400 posts between them" with scenarios {
+  with_server(() => {
+    (ada, bayo) = (sign_up("ada"), sign_up("bayo"))
+    for (name, limit) in [("a", 200), ("b", 160), ("itel", 40)] {
+      expect register(ada, name, limit).status() == 204
+    }
+
+    expect register(ada, "d", 1).status() == 409
+    expect ada.put("/devices/itel", `{"limit":41,"preview":20}`).status() == 409
+    listed = ada.get("/devices")
+    expect listed.int_at("devices.size") == 3
+    expect listed.json_at("devices.2") == `{"name":"itel","limit":40}`
+    expect ada.put("/devices/itel", `{"limit":40,"preview":20}`).status() == 204
+
+    expect register(ada, "a", 199).status() == 204 and register(ada, "d", 1).status() == 204
+    expect ada.delete("/devices/b").status() == 204 and register(ada, "e", 160).status() == 204
+    for name in ["a", "b"] { expect register(bayo, name, 200).status() == 204 }
+  })
+}
+
 fn post_many(author: TestClient, count: Int) {
   for i in 0..count { _ = post(author, "Post {i}") }
 }

@@ -6,6 +6,9 @@ bans. In it, NAME has joined, posted one zero-width space, and synced a phone to
 
 before_previews.tar.gz is from commit e4eae16. In it, "ada" has written three posts, of 41, 35 and
 20 bytes, and synced a phone to NEWS_VERSION.
+
+before_total_limit.tar.gz is from commit 3e53dee. In it, "ada" has written three posts of 300
+letters, and synced three phones of 200 to LARGE_VERSIONS.
 """
 import http.client
 import json
@@ -18,6 +21,7 @@ from urllib.parse import quote
 NAME, VERSION = "\u0430da", "HimTlYz9gi0"  # The first letter is Cyrillic.
 POST = {"i": 1, "n": 0, "a": NAME, "o": "news", "w": 1799385639, "t": "\u200b"}
 NEWS_VERSION = "-Nu5Whqy2h0"
+LARGE_VERSIONS = {"a": "WWnDjR6JCNQ", "b": "z1GumWHfa9U", "c": "ae_s4WmESH4"}
 
 
 def call(status, token, method, path, body=None):
@@ -60,6 +64,19 @@ def check_before_previews():
     assert base == NEWS_VERSION and steps == [{"k": [1, 19]}, {"k": [2, 20]}]
 
 
+def check_member_over_the_total():
+    ada = log_in("ada", "a long password")
+    call(204, ada, "PUT", "/posts/1/reaction")
+    for name, version in LARGE_VERSIONS.items():
+        base, _, steps = call(200, ada, "POST", f"/devices/{name}/sync?have={version}")["patch"]
+        assert base == version and steps == [{"c": [2, 1]}, {"m": [2, 0]}]
+
+    call(204, ada, "PUT", "/devices/a", {"limit": 200, "preview": 50})
+    call(204, ada, "PUT", "/devices/b", {"limit": 150})
+    call(409, ada, "PUT", "/devices/b", {"limit": 151})
+    call(409, ada, "PUT", "/devices/d", {"limit": 1})
+
+
 def run_on(name, check):
     with tarfile.open(Path(__file__).with_name(f"{name}.tar.gz")) as archive:
         archive.extractall(name)
@@ -76,3 +93,4 @@ def run_on(name, check):
 
 run_on("before_bans", check_before_bans)
 run_on("before_previews", check_before_previews)
+run_on("before_total_limit", check_member_over_the_total)
