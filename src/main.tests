@@ -212,6 +212,54 @@ test "a member's phones can hold 400 posts between them" with scenarios {
   })
 }
 
+// The limit of each of a member's phones, by name.
+fn limits_of(owner: TestClient) -> Map<Text, Int> {
+  var limits = Map<Text, Int>()
+  for phone in json.parse(owner.get("/devices").body).at("devices").items() {
+    limits[phone.at("name").text()] = phone.at("limit").int()
+  }
+
+  limits
+}
+
+test "a phone's limit is refused just when it would take its owner's total over 400"
+    with scenarios {
+  var rng = random.new(each(1, 2, 3))
+  with_server(() => {
+    owners = [sign_up("ada"), sign_up("bayo")]
+    var saved = List.filled(2, Map<Text, Int>()), refusals = 0
+    for _ in 0..150 {
+      (who, name) = (rng.below(2), "phone-{rng.below(6)}")
+      edit limits = saved[who]
+      if rng.below(5) == 0 {
+        status = if limits.swap_remove(name) is none { 404 } else { 204 }
+        expect owners[who].delete("/devices/{name}").status() == status
+      } else {
+        // Half of these are within one of the most that fits.
+        room = 400 - limits.values().sum() + (limits.get(name) else 0)
+        limit = if rng.below(2) == 0 { rng.below(201) } else { room - 1 + rng.below(3) }
+        if not (1 <= limit <= 200) { continue }
+        expect register(owners[who], name, limit).status() == if limit <= room { 204 } else { 409 }
+        if limit <= room { limits[name] = limit } else { refusals += 1 }
+      }
+
+      expect limits_of(owners[who]) == limits
+    }
+
+    expect refusals > 10
+  })
+}
+
+test "limits that are raised at the same time can't add up to over 400" with scenarios {
+  with_server(() => {
+    ada = sign_up("ada")
+    for name in ["a", "b"] { _ = register(ada, name, 100) }
+    names = ["a", "b", "c"]
+    replies = simulate(only: [], () => tasks.map_index(3, i => register(ada, names[i], 200)))
+    expect replies.any(reply => reply.status() == 409) and limits_of(ada).values().sum() == 400
+  })
+}
+
 fn post_many(author: TestClient, count: Int) {
   for i in 0..count { _ = post(author, "Post {i}") }
 }
