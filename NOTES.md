@@ -18,6 +18,7 @@
 12. If nothing changes after a sync is refused, the same sync with `max` set to the quoted cost succeeds, with exactly that many bytes. However often it's refused, the version that it named can still be patched.
 13. A patch doesn't make me wait for a new post behind a removal that could have come later. Its inserts come before its removals, except that when my phone is at its limit, one removal comes just before the insert that needs the room.
 14. New posts reach my phone best first.
+15. Nobody can raise their phones' limits to over 400 in all.
 
 ## Other rules
 - Anyone may join, and every member can be shown every post. A post can't be edited, and a removal is final.

@@ -40,6 +40,10 @@ Every route but `/join`, `/login` and `/healthz` needs a bearer token.
 | `PUT`, `DELETE /moderators/:name` | | Appoints or dismisses a moderator, for the admin |
 | `PUT`, `DELETE /bans/:name` | | Bans a member or lifts the ban, for a moderator. A banned member's new posts and reactions get 403 |
 
+One member may have 20 phones, whose limits may add up to 400. A `PUT /devices/:name` that raises the total to over 400 gets 409, and changes nothing. A member who was already over keeps every phone, and may make any change that doesn't raise the total.
+
+The versions of one member's phones can take about 100 KB of memory, or ten times that for a member who was already over. Enough accounts can fill any server: once three quarters of `STET_MEMORY` is in use, posts and syncs get 507.
+
 A new member's name is up to 64 bytes. It may hold printable ASCII other than `/`, with no space at either end, and these letters, in either case, each as a single code point:
 
     à á è é ì í ò ó ù ú ń ǹ ṅ ẹ ị ọ ụ ṣ ɓ ɗ ƙ ƴ
@@ -142,7 +146,7 @@ Ask the reader, and if they agree, send the same sync with `max` set to the cost
 - The privacy proof leaves out timing, the quotas, and any trace that registering a phone, forgetting one or following a topic might leave in public data.
 
 ### Checked on every call
-Every change is also tested against `State.rules` as it runs, so a bug would save nothing. The quotas on posts, reactions and devices have only that check. That a list read from the store repeats no post, and that no text to be extended ends inside a code point, is checked before a patch is made from it.
+Every change is also tested against `State.rules` as it runs, so a bug would save nothing. The quotas on posts, reactions, devices and the total of their limits have only that check. That a list read from the store repeats no post, and that no text to be extended ends inside a code point, is checked before a patch is made from it.
 
 ### Only tested
 - That each route passes its own caller to the proved code, and does nothing besides.
@@ -160,4 +164,4 @@ Every change is also tested against `State.rules` as it runs, so a bug would sav
 - Crashes, lost replies and requests at the same time, including a removal or a new preview that races a sync, and a ban that races a post.
 - That no reply on any route shows an outsider, even the admin, what a member follows, or that they synced, changed a limit or a preview, or registered or forgot a phone.
 
-The tests use a separate phone and a plain model of the community. test/largest.py syncs the largest feed that the limits allow, among 10,000 posts. test/upgrade.py opens data that earlier builds saved.
+The tests use a separate phone and a plain model of the community. test/largest.py syncs the largest feed that the limits allow, among 10,000 posts. test/crowd.py has 500 members fill their phones' quotas in 256 MB. test/upgrade.py opens data that earlier builds saved.

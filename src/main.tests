@@ -186,8 +186,8 @@ test "a member registers, changes and forgets their own devices" with scenarios 
 test "a member has at most 20 devices" with scenarios {
   with_server(() => {
     ada = sign_up("ada")
-    for i in 0..20 { expect register(ada, "phone-{i}", 30).status() == 204 }
-    expect register(ada, "spare", 30).status() == 409
+    for i in 0..20 { expect register(ada, "phone-{i}", 10).status() == 204 }
+    expect register(ada, "spare", 10).status() == 409
     expect register(ada, "phone-0", 40).status() == 204
   })
 }

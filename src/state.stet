@@ -11,6 +11,7 @@ import ./roles
 
 pub const max_posts_per_member = 10_000
 pub const max_devices_per_member = 20
+pub const max_total_limit_per_member = 400
 pub const max_reactions_per_member = 100_000
 
 pub data Post { author_id: Text, author_name: Text, text: PostText }
@@ -48,6 +49,15 @@ pub SweepIndexes is store.Indexes<PostId, Sweep> {
   fn add_keys(edit self, _id: PostId, sweep: Sweep) { @due.add(sweep.due) }
 }
 
+// The total of each member's limits, which bounds the memory that their phones' versions take.
+pub data DeviceIndexes { limits: store.Index<Text> }
+
+pub DeviceIndexes is store.Indexes<(Text, Text), Private<Device>> {
+  fn add_keys(edit self, key: (Text, Text), stored: Private<Device>) {
+    @limits.add_amount(key.0, stored.read_for_index(@limits).limit)
+  }
+}
+
 pub data Ban {}
 
 pub type State {
@@ -63,7 +73,8 @@ pub type State {
   pub last_post_id: PostId = 0,
 
   // By member and name.
-  pub devices: store.Table<(Text, Text), Private<Device>> = store.Table(),
+  pub devices: store.Table<(Text, Text), Private<Device>, store.InMemory, DeviceIndexes> =
+    store.Table(),
 
   // By member.
   pub interests: store.Table<Text, Private<Interests>> = store.Table(),
@@ -217,6 +228,15 @@ pub State is saved_state.Stored {
       "a member's devices are limited",
       devices.count_under(tx.user_id) <= max_devices_per_member,
       message: "You have too many devices.",
+    )
+
+    // An earlier build may have saved more, and then the total only mustn't rise.
+    total_limit = devices.sum_by(it => it.limits, tx.user_id)
+    tx.guard_rule(
+      "a member's devices' limits are limited in total",
+      total_limit <= max_total_limit_per_member
+        or total_limit <= before.devices.sum_by(it => it.limits, tx.user_id),
+      message: "Your devices' limits can't add up to over 400.",
     )
 
     only_own_interests = interests.all_changes(before.interests, (member, _, new_row) => {

@@ -93,6 +93,23 @@ test "a member can change only their own devices" {
   expect not is_allowed("bayo", state => state.devices.remove(("ada", "tecno")))
 }
 
+test "a member's limits can't rise to over 400 in all, but may stay there or fall" {
+  (others, was, now) = (each(200, 201, 400), each(1, 200), each(1, 199, 200))
+  allowed = is_allowed_after(
+    state => {
+      state.devices.put(("ada", "itel"), Private("ada", Device(was)))
+      state.devices.put(("ada", "tecno"), Private("ada", Device(others / 2)))
+      state.devices.put(("ada", "nokia"), Private("ada", Device(others - others / 2)))
+      state.devices.put(("bayo", "itel"), Private("bayo", Device(200)))
+    },
+    "ada",
+    roles.member,
+    state => state.devices.put(("ada", "itel"), Private("ada", Device(now))),
+  )
+
+  expect allowed == (others + now <= 400 or now <= was)
+}
+
 test "a post is ranked for as long as it's stored" {
   expect not is_allowed("ada", state => state.posts.remove(2))
   expect not is_allowed("ada", state => state.standings.remove(2))

@@ -33,6 +33,12 @@ def join(name):
     return call(None, "POST", "/join", {"name": name, "password": "a long password"})[0]["token"]
 
 
+def join_and_follow_all(name):
+    token = join(name)
+    call(token, "PUT", "/topics", {"topics": [f"topic-{i}" for i in range(TOPICS)]})
+    return token
+
+
 class Phone:
     def __init__(self, token, name, encoding):
         self.token, self.name, self.encoding = token, name, encoding
@@ -103,8 +109,7 @@ def check(pool):
     authors = LIMIT * TOPICS // POSTS_EACH
     list(pool.map(lambda author: write_posts(author, False), range(3, authors)))
     list(pool.map(lambda author: write_posts(author, True), range(3)))
-    reader = join("reader")
-    call(reader, "PUT", "/topics", {"topics": [f"topic-{i}" for i in range(TOPICS)]})
+    reader = join_and_follow_all("reader")
     phones = [Phone(reader, "plain", "identity"), Phone(reader, "zipped", "gzip")]
     assert [phone.sync() for phone in phones] == ["whole", "whole"]
     assert [phone.sync() for phone in phones] == ["nothing", "nothing"]
@@ -114,7 +119,7 @@ def check(pool):
     for post_id in random.Random(1).sample(range(last_id - 299, last_id + 1), 150):
         call(reader, "PUT", f"/posts/{post_id}/reaction")
     assert list(pool.map(Phone.sync, phones)) == ["patch", "patch"]
-    fresh = Phone(reader, "fresh", "identity")
+    fresh = Phone(join_and_follow_all("other reader"), "fresh", "identity")
     fresh.sync()
     assert len(fresh.posts) == LIMIT and all(phone.posts == fresh.posts for phone in phones)
 
