@@ -8,7 +8,7 @@ import unicode
 import server/access_test { Customer }
 import server/request_search
 import server/scenarios {
-  Reply, TestClient, anonymous, as_user, kill, set_disk_fault, start, stored_rows, wait,
+  Reply, TestClient, anonymous, as_user, checkpoint, kill, set_disk_fault, start, stored_rows, wait,
 }
 import server/two_worlds
 import ./community { Community }
@@ -754,6 +754,47 @@ test "a stranger can't join under a copy of the admin's name" with scenarios {
 test "the operator may give the admin a name that a new member couldn't have" with scenarios {
   scenarios.run(main, settings: ["ADMIN_NAME=шеф", "ADMIN_PASSWORD=шеф password"], () => {
     expect log_in("шеф".percent_encode()).get("/devices").status() == 200
+  })
+}
+
+fn try_login(name: Str, password: Str) -> Reply {
+  anonymous().post("/login", json.object().put("name", name).put("password", password).finish())
+}
+
+fn is_signed_in(member: TestClient) -> Bool {
+  status = member.get("/devices").status()
+  expect status is 200 | 401
+  status == 200
+}
+
+test "a start with a new password replaces the admin's, and ends only the admin's tokens"
+    with scenarios {
+  scenarios.run(main, settings: ["ADMIN_NAME=chief", "ADMIN_PASSWORD=a long secret"], () => {
+    (ada, musa) = (sign_up("ada"), sign_up("musa"))
+    leaked = as_user("chief").with_login(try_login("chief", "a long secret"))
+    expect leaked.put("/moderators/musa", "").status() == 204
+    start([])
+    expect is_signed_in(leaked)
+
+    start(["ADMIN_PASSWORD=another long secret"])
+    expect not is_signed_in(leaked) and try_login("chief", "a long secret").status() == 401
+    chief = as_user("chief").with_login(try_login("chief", "another long secret"))
+    expect musa.delete("/posts/{post(ada, "Send your PIN")}").status() == 204
+    expect chief.put("/moderators/ada", "").status() == 204
+
+    since = checkpoint()
+    start(["ADMIN_PASSWORD=x"])
+    expect since.was_logged("the admin's password wasn't changed") and is_signed_in(chief)
+    expect try_login("chief", "another long secret").status() == 200
+  })
+}
+
+test "the admin's settings can't take over a member's account" with scenarios {
+  with_server(() => {
+    ada = sign_up("ada")
+    start(["ADMIN_NAME=ada", "ADMIN_PASSWORD=another long secret"])
+    expect is_signed_in(ada) and try_login("ada", "another long secret").status() == 401
+    expect log_in("ada").put("/moderators/ada", "").status() == 403
   })
 }
 

@@ -8,7 +8,7 @@ before_previews.tar.gz is from commit e4eae16. In it, "ada" has written three po
 20 bytes, and synced a phone to NEWS_VERSION.
 
 before_total_limit.tar.gz is from commit 3e53dee. In it, "ada" has written three posts of 300
-letters, and synced three phones of 200 to LARGE_VERSIONS.
+letters, and synced three phones of 200 to LARGE_VERSIONS. The admin is "chief".
 """
 import http.client
 import json
@@ -77,11 +77,22 @@ def check_member_over_the_total():
     call(409, ada, "PUT", "/devices/d", {"limit": 1})
 
 
-def run_on(name, check):
+def check_new_admin_password():
+    call(401, None, "POST", "/login", {"name": "chief", "password": "chief password"})
+    call(204, log_in("chief", "another long secret"), "PUT", "/moderators/ada")
+    log_in("ada", "a long password")
+
+
+def run_on(name, check, **settings):
+    folder = check.__name__
     with tarfile.open(Path(__file__).with_name(f"{name}.tar.gz")) as archive:
-        archive.extractall(name)
+        archive.extractall(folder)
     server = subprocess.Popen(
-        [os.environ["PROGRAM"]], cwd=name, stdout=subprocess.PIPE, stderr=open(f"{name}.log", "w")
+        [os.environ["PROGRAM"]],
+        cwd=folder,
+        env=os.environ | settings,
+        stdout=subprocess.PIPE,
+        stderr=open(f"{folder}.log", "w"),
     )
     try:
         assert server.stdout.readline().startswith(b"ready")
@@ -94,3 +105,9 @@ def run_on(name, check):
 run_on("before_bans", check_before_bans)
 run_on("before_previews", check_before_previews)
 run_on("before_total_limit", check_member_over_the_total)
+run_on(
+    "before_total_limit",
+    check_new_admin_password,
+    ADMIN_NAME="chief",
+    ADMIN_PASSWORD="another long secret",
+)
