@@ -1,6 +1,7 @@
 # Notes
 
 ## Open questions
+- **May an admin from an earlier build be logged out once, though the password is the same?** A start with the same password should end no token. But the accounts library checks a password only during a request, so a start compares `ADMIN_PASSWORD` with a hash of its own, which earlier builds didn't save. With no hash it takes the password as changed, since otherwise a leaked one would survive the upgrade.
 - **May a full phone lose one post just before each new one comes?** "Send the new posts first" asks for inserts before removals in every patch, but on a full phone that would break rule 2. So rule 2 wins there, as rule 13 says. A phone is full whenever the community has enough posts, so this is the usual case.
 
 ## What must always hold
@@ -38,6 +39,7 @@
 - A `preview` of null, or an empty `max` or `from`, gets 400. A `max` may have any number of digits.
 - A busy server doesn't compress a reply of over 256 KB, so its cost can differ from a quote that was given when the load was different. It's still never sent if it's over `max`.
 - A dismissed moderator loses the right at once. The admin is a moderator too, and can't be dismissed.
+- A new `ADMIN_NAME` that nobody has adds another admin. The earlier one stays, so a leaked password is replaced under its own name.
 - A moderator or the admin can't be banned. Appointing a banned member lifts the ban, and dismissing a member changes no ban.
 - A ban is on one account, and its owner may join again under a new name.
 - A ban lasts through any restart, and covers every token. It stops only new posts and reactions, and earlier ones stay.

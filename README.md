@@ -23,6 +23,13 @@ The last reply changes one count and moves one post:
 
     {"patch":["H5hZpCG-wjQ","q0Zt3xk9B1c",[{"c":[1,1]},{"m":[1,0]}]]}
 
+### Changing the admin's password
+Restart with the same `ADMIN_NAME` and a new `ADMIN_PASSWORD`. The start replaces the password and ends all of that admin's tokens before it serves any request, and stops if it can't save that. A start with the same password, or with neither setting, ends no token.
+
+A password that's too weak, such as one of under 8 characters or a very common one, changes nothing, and the log says so. These settings never change the password or role of a member or a moderator.
+
+If the admin was added by a build that couldn't change passwords, the first start with both settings counts as a change, even with the same password. So that admin has to log in again, once.
+
 ## The API
 Every route but `/join`, `/login` and `/healthz` needs a bearer token.
 
@@ -159,6 +166,7 @@ Every change is also tested against `State.rules` as it runs, so a bug would sav
 - Which names may join, and which characters count as blank.
 - That the other routes accept a valid request and save what was asked, such as a phone's limit and preview or a post's text and author's name.
 - Who is a moderator: that a new member isn't one, that only the admin appoints one, and that a dismissed one loses the right.
+- That a start replaces only the named admin's password, and ends their tokens just when it does.
 - That a ban falls on the member who was named and never on a moderator, that an appointment lifts it, and that a banned member can still do everything else.
 - That version names are long enough not to repeat, among 20,000.
 - Crashes, lost replies and requests at the same time, including a removal or a new preview that races a sync, and a ban that races a post.

@@ -80,6 +80,10 @@ pub type State {
   pub interests: store.Table<Text, Private<Interests>> = store.Table(),
   pub recent_posts: store.Table<Text, RecentPosts> = store.Table(),
   pub bans: store.Table<Text, Ban> = store.Table(),
+
+  // By admin, a hash of the password that a start last gave them. server/members keeps its own to
+  // itself, so a start couldn't otherwise tell whether ADMIN_PASSWORD has changed.
+  pub admin_hashes: store.Table<Text, Text> = store.Table(),
 }
 
 pub State is store.Tables
@@ -148,6 +152,7 @@ pub State is saved_state.Stored {
       interests,
       recent_posts: _,
       bans,
+      admin_hashes: _,
     } = after
 
     // Patches rely on the next two rules, since they never resend a post that a phone holds.
