@@ -8,8 +8,8 @@ import unicode
 import server/access_test { Customer }
 import server/request_search
 import server/scenarios {
-  Reply, TestClient, anonymous, as_user, checkpoint, kill, power_loss, set_disk_fault, start,
-  stored_rows, wait,
+  Reply, TestClient, anonymous, as_user, checkpoint, day, kill, move_clock, power_loss,
+  set_disk_fault, start, stored_rows, wait,
 }
 import server/two_worlds
 import ./community { Community }
@@ -490,6 +490,32 @@ test "following a topic lifts its posts by twelve hours, for that reader alone" 
 
     expect follow(bayo, List.filled_by(50, i => "topic-{i}")).status() == 204
     expect follow(bayo, List.filled_by(51, i => "topic-{i}")).status() == 400
+  })
+}
+
+test "new posts go on top after a clock that was a year ahead is put right" with scenarios {
+  with_server(() => {
+    move_clock(365 * day)
+    post_many(sign_up("ada"), 30)
+    move_clock(-365 * day)
+    wait(7 * day)
+    kill()
+    start([])
+
+    bayo = sign_up("bayo")
+    var phone = Phone(bayo, limit: 30)
+    expect phone.sync() == :whole and phone.ids() == List.filled_by(30, i => 30 - i)
+    expect post(bayo, "Light don come") == 31
+    expect phone.sync() == :patch and phone.ids() == List.filled_by(30, i => 31 - i)
+    expect phone.posts[0].time == Clock.now().seconds()
+
+    _ = react(bayo, 31)
+    wait(20m)
+    post_many(bayo, 1)
+    expect phone.sync() == :patch and phone.ids()[..3] == [31, 32, 30]
+    wait(20m)
+    post_many(bayo, 1)
+    expect phone.sync() == :patch and phone.ids()[..4] == [33, 31, 32, 30]
   })
 }
 

@@ -9,18 +9,24 @@ before_previews.tar.gz is from commit e4eae16. In it, "ada" has written three po
 
 before_total_limit.tar.gz is from commit 3e53dee. In it, "ada" has written three posts of 300
 letters, and synced three phones of 200 to LARGE_VERSIONS. The admin is "chief".
+
+before_clock_rule.tar.gz is from that commit too, built to date two posts wrongly. In it, "ada" has
+written four posts, of which 2 is dated 100 years ahead and 3 is 50 years ahead. She has reacted to
+3, and synced a phone of five to MISDATED_VERSION.
 """
 import http.client
 import json
 import os
 import subprocess
 import tarfile
+import time
 from pathlib import Path
 from urllib.parse import quote
 
 NAME, VERSION = "\u0430da", "HimTlYz9gi0"  # The first letter is Cyrillic.
 POST = {"i": 1, "n": 0, "a": NAME, "o": "news", "w": 1799385639, "t": "\u200b"}
 NEWS_VERSION = "-Nu5Whqy2h0"
+MISDATED_VERSION = "pFjdBFJtcoI"
 LARGE_VERSIONS = {"a": "WWnDjR6JCNQ", "b": "z1GumWHfa9U", "c": "ae_s4WmESH4"}
 
 
@@ -83,6 +89,19 @@ def check_new_admin_password():
     log_in("ada", "a long password")
 
 
+def check_misdated_posts():
+    ada = log_in("ada", "a long password")
+    call(204, ada, "POST", f"/devices/itel/sync?have={MISDATED_VERSION}")
+
+    # The next post goes on from post 2's time even once that's removed, so a reaction can't keep
+    # post 3 above it.
+    call(204, ada, "DELETE", "/posts/2")
+    call(201, ada, "POST", "/posts", {"topic": "news", "text": "Light don come"})
+    _, posts = call(200, ada, "POST", "/devices/itel/sync")["whole"]
+    assert [post["i"] for post in posts] == [5, 3, 4, 1]
+    assert abs(posts[0]["w"] - time.time()) < 60
+
+
 def run_on(name, check, **settings):
     folder = check.__name__
     with tarfile.open(Path(__file__).with_name(f"{name}.tar.gz")) as archive:
@@ -111,3 +130,4 @@ run_on(
     ADMIN_NAME="chief",
     ADMIN_PASSWORD="another long secret",
 )
+run_on("before_clock_rule", check_misdated_posts)
