@@ -1,17 +1,24 @@
 // A plain model of the community, written from README.md. It uses none of the service's code.
 import ./phone { Shown }
 
-pub data Written { shown: Shown, posted_at: Moment, reactors: Set<Text> = Set() }
+pub data Written { shown: Shown, counts_from: Moment, reactors: Set<Text> = Set() }
 
 pub data Community {
   posts: Map<Int, Written> = Map(),
   followed: Map<Text, Text> = Map(),
   banned: Set<Text> = Set(),
+  last_post: (Moment, Moment)? = none,  // what the clock said, and when it counts as made
 }
 
 pub fn Community.post(edit self, id: Int, author: Str, topic: Str, text: Str, now: Moment) {
   shown = Shown { id, reactions: 0, author, topic, time: now.seconds(), text }
-  @posts[id] = Written { shown, posted_at: now }
+  counts_from = match @last_post {
+    some((clock, counted)) => if now > clock { counted + (now - clock) } else { counted }
+    none => now
+  }
+
+  @posts[id] = Written { shown, counts_from }
+  @last_post = (now, counts_from)
 }
 
 // These two return false if there's no such post.
@@ -34,7 +41,7 @@ pub fn Community.feed(self, reader: Str, limit: Int, preview: Int?) -> List<Show
   ranked = @posts.values().sorted_by(written => {
     half_hours = written.reactors.size.isqrt()
       + if @followed.get(reader) == written.shown.topic { 24 } else { 0 }
-    (written.posted_at + 30m * half_hours, written.shown.id)
+    (written.counts_from + 30m * half_hours, written.shown.id)
   })
 
   ranked.reversed().first_items(limit).map(written => cut(written.shown, preview))

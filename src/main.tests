@@ -519,6 +519,37 @@ test "new posts go on top after a clock that was a year ahead is put right" with
   })
 }
 
+test "however the clock is moved, the feed is what a plain model says it should be" with scenarios {
+  sim.set_max_delay(0ms)  // so that the model gives a post the same time as the server does
+  var rng = random.new(each(1, 2, 3))
+  with_server(() => {
+    ada = sign_up("ada")
+    var phone = Phone(ada, limit: 30), model = Community {}, last_id = 0
+    for _ in 0..120 {
+      recent_id = last_id - rng.below(3)
+      match rng.below(12) {
+        0..=3 => {
+          // The model reads the clock a few milliseconds after the server, in the same second.
+          if Clock.now().ms() % 1_000 > 950 { wait(50ms) }
+          last_id = post(ada, "Light don come")
+          model.post(last_id, "ada", "news", "Light don come", Clock.now())
+        }
+        4 | 5 => if model.set_reaction(recent_id, "ada", true) { _ = react(ada, recent_id) }
+        6 => if model.remove(recent_id) { _ = ada.delete("/posts/{recent_id}") }
+        7 | 8 => move_clock(10m * (1 + rng.below(4)))
+        9 | 10 => move_clock(-10m * (1 + rng.below(if rng.below(4) == 0 { 10_000 } else { 4 })))
+        else => {
+          kill()
+          start([])
+        }
+      }
+
+      _ = phone.sync()
+      expect phone.posts == model.feed("ada", phone.limit, none)
+    }
+  })
+}
+
 // This runs in two worlds, and Ada acts in only one. Then Bayo, the admin and a guest try every
 // route, and the test fails if they're sent anything different.
 test "nobody else can tell what Ada follows, or what phones she has" with scenarios {

@@ -113,6 +113,16 @@ pub spec fn State.could_have_sent(self, card: Card) -> Bool {
     }
 }
 
+// Topics aside, `new` outranks each stored post whenever it has at least as many reactions.
+spec fn State.is_all_below(self, id: PostId, new: Standing) -> Bool {
+  every earlier_id: PostId, fewer: Size, more: Size {
+    if @standings.row(earlier_id) is some(earlier) and fewer <= more {
+      (Standing { ..new, reactions: more }.score(), id)
+        > (Standing { ..earlier, reactions: fewer }.score(), earlier_id)
+    }
+  }
+}
+
 // What's true of a new server, and after every change.
 pub spec fn State.is_valid(self) -> Bool {
   every id: PostId {
@@ -272,6 +282,15 @@ pub State is saved_state.Stored {
     if not tx.skips_proof {
       proved require if before.is_valid() { after.is_valid() }
       proved require if before.is_valid() { all_ranked and counts_are_true and only_own_reactions }
+
+      // Whatever the clock did, a new post outranks every earlier one that has no more reactions.
+      proved require every id: PostId {
+        if before.is_valid()
+            and before.standings.row(id) is none
+            and standings.row(id) is some(new) {
+          before.is_all_below(id, new)
+        }
+      }
 
       // A post on a phone stays good, however long ago it was sent.
       proved require every card: Card {
