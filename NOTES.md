@@ -20,15 +20,17 @@
 13. A patch doesn't make me wait for a new post behind a removal that could have come later. Its inserts come before its removals, except that when my phone is at its limit, one removal comes just before the insert that needs the room.
 14. New posts reach my phone best first.
 15. Nobody can raise their phones' limits to over 400 in all.
+16. Whatever the clock did, a new post outranks every earlier one that has no more reactions, followed topics aside.
 
 ## Other rules
 - Anyone may join, and every member can be shown every post. A post can't be edited, and a removal is final.
 - An account can't be deleted. One address may sign up 600 members an hour.
 - A post's text is up to 2,000 bytes, is kept exactly as it was sent, and can't be blank. It's blank if each character is white space, a control character, a Unicode Default_Ignorable_Code_Point or U+2800. A blank post that's already stored stays until it's removed.
+- If the clock is set back by a minute or less while the server runs, the time for new posts stands still until it has caught up.
 - A topic or a device's name is 1 to 32 lower-case letters, digits or hyphens.
 - A member may post 120 times an hour (then 429), follow 50 topics (400), and have 10,000 posts, 100,000 reactions and 20 devices (409).
 - The 120 are posts that were saved, even if they've since been removed. A retry or a refused post isn't counted, and a restart doesn't reset the count.
-- A token lasts 30 days from its login. A member has up to 20, and another login ends the least recently used.
+- A token lasts 30 days from its login. A member has up to 20, and another login ends the least recently used. Moving the clock by weeks, either way, can end one early.
 - A post shows its author's sign-in name, even if that's an email address. A member may react to their own post.
 - A device has up to eight remembered versions: the one that the phone last named, and the others that were sent or quoted most recently. A quoted one is kept since its name affects the size after gzip. A version that's unknown gets the whole list.
 - Lowering a device's limit forgets the versions that no longer fit, but changing its preview forgets none. Forgetting a device forgets them all.

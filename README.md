@@ -59,6 +59,8 @@ Any other name gets 400 `bad_name`. That keeps out "chief" with a Cyrillic "і",
 
 A post's score is the time that it was made, plus half an hour times the square root of its reactions (rounded down), plus twelve hours if the reader follows its topic. A feed is the highest scores, and a tie goes to the later post.
 
+The server's clock may be wrong, and it can't know which time was right. So in the ranking, each new post counts as made after the one before it, removed or not, by as much as the clock went forward between the two, or by nothing if it went back. That holds across a restart. Posts from before this rule keep their scores, and the first new one goes on from the latest time among them. A post's `w` is still what the clock said.
+
 ## What a phone does
 A sync has one of four replies. With `Accept-Encoding: gzip`, one of 1 KB or more is compressed, unless the request comes from another site's page, or the reply is over 256 KB and the server is too busy.
 
@@ -106,7 +108,8 @@ Ask the reader, and if they agree, send the same sync with `max` set to the cost
 - It's the reader's highest-scoring posts, best first. It's short of the limit only if there are no more.
 - Each post has its current count. None has been removed, and none comes twice.
 - Each text is the longest start of the post that fits the preview and splits no code point, or the whole post if there's no preview. The number of bytes left out is right.
-- Being newer or getting a reaction never lowers a score.
+- Counting as made later, or getting a reaction, never lowers a score.
+- Whatever the clock did, a new post outranks every earlier one that has no more reactions, followed topics aside (src/state.stet).
 
 **A sync** (src/plan.stet, src/sync.stet, src/device.stet)
 - It starts from the list that `have` names on that device. Before it replies, it saves the feed under the version that it sends.
@@ -149,7 +152,7 @@ Ask the reader, and if they agree, send the same sync with `max` set to the cost
 - They trust the store to keep its tables and indexes, and the server library to say who is calling, and to compress and send the reply.
 - They don't cover restoring a backup, after which a post's id can be used again. Until a phone syncs, the rest of a post that it holds may then come from another post.
 - They cover one sync at a time. Each is proved to leave what the next one needs, if the phone follows "What a phone does" and no random version name is drawn twice.
-- Some assume that the stored posts, rankings and counts already agree (`State.is_valid`). That's proved of a new server and kept by every change, but isn't checked of data that an earlier build saved. The rules about ranked posts, counts, others' reactions and what a sync leaves for the next all rely on it.
+- Some assume that the stored posts, rankings and counts already agree (`State.is_valid`). That's proved of a new server and kept by every change, but isn't checked of data that an earlier build saved, apart from finding its latest post. The rules about ranked posts, counts, others' reactions, a new post's rank and what a sync leaves for the next all rely on it.
 - The privacy proof leaves out timing, the quotas, and any trace that registering a phone, forgetting one or following a topic might leave in public data.
 
 ### Checked on every call
@@ -157,7 +160,7 @@ Every change is also tested against `State.rules` as it runs, so a bug would sav
 
 ### Only tested
 - That each route passes its own caller to the proved code, and does nothing besides.
-- The formula for a post's score, apart from the twelve hours for a followed topic.
+- The formula for a post's score, apart from the twelve hours for a followed topic, and how much later than the last a post counts as made.
 - That a device keeps the versions that were sent or quoted most recently, and no more than eight.
 - That a patch changes counts and texts first, and removes posts from the top down.
 - That the JSON uses the letters shown above, is put into the reply unchanged, and is measured correctly when the smaller reply is chosen and the cap is applied.

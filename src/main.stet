@@ -61,6 +61,7 @@ fn main() {
   http_config.validate(host)
   with saved_state.Store = database.open() {
     admin.set_up()
+    posts.recover_last_post_time()
     cores.each(config.core_count(port), _ => {
       http.serve(
         host,

@@ -523,7 +523,7 @@ test "however the clock is moved, the feed is what a plain model says it should 
   sim.set_max_delay(0ms)  // so that the model gives a post the same time as the server does
   var rng = random.new(each(1, 2, 3))
   with_server(() => {
-    ada = sign_up("ada")
+    var ada = sign_up("ada")
     var phone = Phone(ada, limit: 30), model = Community {}, last_id = 0
     for _ in 0..120 {
       recent_id = last_id - rng.below(3)
@@ -537,7 +537,11 @@ test "however the clock is moved, the feed is what a plain model says it should 
         4 | 5 => if model.set_reaction(recent_id, "ada", true) { _ = react(ada, recent_id) }
         6 => if model.remove(recent_id) { _ = ada.delete("/posts/{recent_id}") }
         7 | 8 => move_clock(10m * (1 + rng.below(4)))
-        9 | 10 => move_clock(-10m * (1 + rng.below(if rng.below(4) == 0 { 10_000 } else { 4 })))
+        9 | 10 => {
+          move_clock(-10m * (1 + rng.below(if rng.below(4) == 0 { 10_000 } else { 4 })))
+          ada = log_in("ada")  // A token that's dated far ahead is refused.
+          phone.owner = ada
+        }
         else => {
           kill()
           start([])

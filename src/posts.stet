@@ -2,12 +2,13 @@
 import error
 import json { Json }
 import server/http { Created, Reply, Request, Response, SignedIn }
+import server/rules
 import server/verbs { Verbs }
 import ./bans
 import ./card { is_blank, PostId, PostText, Topic }
-import ./ranking { Standing }
+import ./ranking { PostTime, Standing }
 import ./recent_posts { RecentPosts }
-import ./state { database, Post }
+import ./state { database, Post, State }
 
 pub fn add_routes(edit router: http.Router<Text>) { router.write("POST /posts", create) }
 
@@ -31,7 +32,26 @@ fn create(caller: SignedIn<Text>, request: Request, new: NewPost) -> Response {
     id = state.last_post_id
     state.posts.insert(id, Post { author_id: tx.user_id, author_name: author.name, text: new.text })
 
-    state.standings.insert(id, Standing { topic: new.topic, posted_at: tx.now })
+    time = state.last_post_time?.next(tx.now) else PostTime(tx.now)
+    state.last_post_time = time
+    state.standings.insert(id, Standing(new.topic, time))
     Created(Posted { id }).respond()
   })
+}
+
+// Earlier builds didn't save the last post's time, so the next post goes on from the latest that's
+// stored. Call this at the start, before one can be removed.
+pub fn recover_last_post_time() {
+  database.change(rules.no_caller(), (state, tx) => {
+    if state.last_post_time is none { go_on_from_latest(edit state) }
+    tx.allow_when_full()
+  })
+}
+
+fn go_on_from_latest(edit state: State) {
+  claim state.is_in_time()
+
+  stored = state.standings.all().values()
+  latest = stored.max_by(standing => standing.ranked_at()) else return
+  state.last_post_time = PostTime(latest.ranked_at())
 }

@@ -5,7 +5,7 @@ import server/saved_state { Tx }
 import server/store
 import ./card { Card, is_blank, PostId, PostText }
 import ./device { Device }
-import ./ranking { Interests, Standing }
+import ./ranking { Interests, PostTime, Standing }
 import ./recent_posts { RecentPosts }
 import ./roles
 
@@ -72,6 +72,9 @@ pub type State {
   // Posts are numbered in turn, since a random id would cost a reader 30 more bytes for each.
   pub last_post_id: PostId = 0,
 
+  // This outlasts the post, if that's removed.
+  pub last_post_time: PostTime? = none,
+
   // By member and name.
   pub devices: store.Table<(Text, Text), Private<Device>, store.InMemory, DeviceIndexes> =
     store.Table(),
@@ -123,9 +126,18 @@ spec fn State.is_all_below(self, id: PostId, new: Standing) -> Bool {
   }
 }
 
+// No stored post counts as made after the last one.
+pub spec fn State.is_in_time(self) -> Bool {
+  every id: PostId {
+    if @standings.row(id) is some(standing) {
+      @last_post_time is some(last) and standing.ranked_at() <= last.ranked_at
+    }
+  }
+}
+
 // What's true of a new server, and after every change.
 pub spec fn State.is_valid(self) -> Bool {
-  every id: PostId {
+  @is_in_time() and every id: PostId {
     count = @reactions.count_in(:under(id))
     (@posts.row(id) is none) == (@standings.row(id) is none)
       and (if @standings.row(id) is some(standing) {
@@ -158,6 +170,7 @@ pub State is saved_state.Stored {
       sweeps: _,
       reactions,
       last_post_id,
+      last_post_time: _,
       devices,
       interests,
       recent_posts: _,

@@ -60,6 +60,11 @@ test "a post is never edited" {
     ..new_standing(),
     posted_at: Moment.epoch() + 1s,
   }))
+
+  expect not is_allowed("ada", state => state.standings.put(2, Standing {
+    ..new_standing(),
+    setback: 1s,
+  }))
 }
 
 test "a post's author is the member who wrote it" {
