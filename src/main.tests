@@ -50,6 +50,32 @@ test "a post is saved once for each idempotency key, and survives a crash" with 
   })
 }
 
+test "a retry is safe for seven days, through a restart" with scenarios {
+  with_server(() => {
+    ada = sign_up("ada")
+    (posting, reacting) =
+      (ada.with_header("idempotency-key", "k1"), ada.with_header("idempotency-key", "k2"))
+    var phone = Phone(ada, limit: 3)
+    first = send_post(posting, "Light don come")
+    expect first.status() == 201 and first.body == `{"id":1}`
+    expect react(reacting, 1).status() == 204 and ada.delete("/posts/1/reaction").status() == 204
+
+    // The last retry is an hour short of seven days.
+    for gap in [25h, 5 * day + 22h] {
+      wait(gap)
+      retry = send_post(posting, "Light don come")
+      expect retry.status() == 201 and retry.body == first.body
+      expect react(reacting, 1).status() == 204
+      kill()
+      start([])
+    }
+
+    expect phone.sync() == :whole and phone.ids() == [1] and phone.posts[0].reactions == 0
+    wait(2h)
+    expect post(posting, "Light don come") == 2
+  })
+}
+
 test "a post needs a member, a topic and some text" with scenarios {
   with_server(() => {
     ada = sign_up("ada")
