@@ -36,7 +36,7 @@ Every route but `/join`, `/login` and `/healthz` needs a bearer token.
 | Route | Body | What it does |
 |-|-|-|
 | `POST /join`, `POST /login` | `name`, `password` | Returns a `token`, which `POST /logout` ends |
-| `POST /posts` | `topic`, `text` | Returns the post's `id`. Send an `Idempotency-Key` header to make a retry safe |
+| `POST /posts` | `topic`, `text` | Returns the post's `id`. Send an `Idempotency-Key` header to make a retry safe. A key lasts seven days |
 | `GET /posts/:id/text?from=N` | | Returns a post's text from byte N on, or from 0 if that's left out |
 | `DELETE /posts/:id` | | Removes a post, for its author or a moderator |
 | `PUT`, `DELETE /posts/:id/reaction` | | Adds or takes back your one reaction |
@@ -165,7 +165,7 @@ Every change is also tested against `State.rules` as it runs, so a bug would sav
 - That a patch changes counts and texts first, and removes posts from the top down.
 - That the JSON uses the letters shown above, is put into the reply unchanged, and is measured correctly when the smaller reply is chosen and the cap is applied.
 - That `max` and `from` are read correctly, that a 412's JSON has the cost, that the same sync then costs just what was quoted, and that a 204 is within any cap.
-- The limit of 120 posts an hour.
+- The limit of 120 posts an hour, and that a key lasts seven days.
 - Which names may join, and which characters count as blank.
 - That the other routes accept a valid request and save what was asked, such as a phone's limit and preview or a post's text and author's name.
 - Who is a moderator: that a new member isn't one, that only the admin appoints one, and that a dismissed one loses the right.

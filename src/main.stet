@@ -28,6 +28,9 @@ import ./topics
 // A private row can only be read for its owner. That takes this claim and those in access.stet.
 claim never uses private_rows.read_as except [access.viewer_for, access.writer_for]
 
+// A phone that loses a reply may then be out of data for days before it can retry.
+const idempotency_key_ttl = 7 * 24h
+
 fn add_routes(edit router: http.Router<Text>) {
   accounts.add_routes(edit router)
   bans.add_routes(edit router)
@@ -59,7 +62,7 @@ fn main() {
 
   // Check the settings first, since opening the data may upgrade it, and that can't be undone.
   http_config.validate(host)
-  with saved_state.Store = database.open() {
+  with saved_state.Store = database.open(saved_state.Options { idempotency_key_ttl }) {
     admin.set_up()
     posts.recover_last_post_time()
     cores.each(config.core_count(port), _ => {
