@@ -1340,6 +1340,36 @@ test "a phone can be patched however often it's refused" with scenarios {
   })
 }
 
+test "asking for a whole list, or what it costs, doesn't lose the phone's version" with scenarios {
+  (query, status) = each(("?max=0", 412), ("?have=nonsense&max=0", 412), ("", 200))
+  restart = each("never", "before", "after")
+  with_server(() => {
+    ada = sign_up("ada")
+    for _ in 0..40 { _ = post(ada, "a".repeat(300)) }
+    var phone = Phone(ada, limit: 40)
+    _ = phone.sync()
+    for id in 1..=7 {
+      _ = react(ada, id)
+      _ = phone.quote()
+    }
+
+    _ = react(ada, 8)
+    if restart == "before" {
+      kill()
+      start([])
+    }
+
+    expect ada.post("/devices/itel/sync{query}", "").status() == status
+    if restart == "after" {
+      kill()
+      start([])
+    }
+
+    reply = phone.ask()
+    expect reply.bytes().size == 249 and phone.receive(reply) == :patch
+  })
+}
+
 test "a quote is the size after gzip, and holds through a restart" with scenarios {
   with_server(() => {
     ada = post_the_news()
