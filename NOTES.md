@@ -2,6 +2,7 @@
 
 ## Open questions
 - **May an admin from an earlier build be logged out once, though the password is the same?** A start with the same password should end no token. But the accounts library checks a password only during a request, so a start compares `ADMIN_PASSWORD` with a hash of its own, which earlier builds didn't save. With no hash it takes the password as changed, since otherwise a leaked one would survive the upgrade.
+- **May a phone that's current get 204 when there's no room to save which version it named?** It does, as it always has on a full disk, since a 507 wouldn't keep the version either. So rule 17 leaves out that sync, and any that gets an error.
 - **May a full phone lose one post just before each new one comes?** "Send the new posts first" asks for inserts before removals in every patch, but on a full phone that would break rule 2. So rule 2 wins there, as rule 13 says. A phone is full whenever the community has enough posts, so this is the usual case.
 
 ## What must always hold
@@ -21,6 +22,7 @@
 14. New posts reach my phone best first.
 15. Nobody can raise their phones' limits to over 400 in all.
 16. Whatever the clock did, a new post outranks every earlier one that has no more reactions, followed topics aside.
+17. The version that my phone last named can be patched, whatever was asked in between.
 
 ## Other rules
 - Anyone may join, and every member can be shown every post. A post can't be edited, and a removal is final.
@@ -34,6 +36,7 @@
 - A token lasts 30 days from its login. A member has up to 20, and another login ends the least recently used. Moving the clock by weeks, either way, can end one early.
 - A post shows its author's sign-in name, even if that's an email address. A member may react to their own post.
 - A device has up to eight remembered versions: the one that the phone last named, and the others that were sent or quoted most recently. A quoted one is kept since its name affects the size after gzip. A version that's unknown gets the whole list.
+- Builds before rule 17 didn't save which version a phone had named, so for their phones it holds from the next sync that names one.
 - Lowering a device's limit forgets the versions that no longer fit, but changing its preview forgets none. Forgetting a device forgets them all.
 - A patch changes counts and texts first, and removes posts from the top down. One that's cut off may leave a removed post on the phone until the next successful sync.
 - "Smaller" compares the bytes of the two bodies, after gzip if the phone accepts it. A tie goes to the patch.

@@ -90,6 +90,8 @@ The steps come in an order that keeps the list as full as it can be:
 
 If a reply is lost, sync again with the same `have`. Ignore a patch whose FROM isn't the version that you hold. Clear your saved version before you change the list, and save the new one when you're done, so that a phone which dies halfway gets a whole list.
 
+A device remembers up to eight versions. It keeps the one that its phone last named through any number of syncs with no `have` or an unknown one, refused or not, so asking what a whole list costs loses nothing. That ends only when the phone names another remembered version, the limit is lowered so that it no longer fits, or the device is forgotten.
+
 ### Previews
 A phone with a `preview` gets the same posts, order and counts. Each `t` is the longest start of the text that fits in that many bytes of UTF-8 without splitting a code point. Nothing is trimmed or added.
 
@@ -113,7 +115,7 @@ Ask the reader, and if they agree, send the same sync with `max` set to the cost
 
 **A sync** (src/plan.stet, src/sync.stet, src/device.stet)
 - It starts from the list that `have` names on that device. Before it replies, it saves the feed under the version that it sends.
-- It keeps the version that this request's `have` names. It may forget any other, but never alters one, and changes nothing outside that device.
+- It keeps the remembered version that the phone last named, in this sync or an earlier one. It may forget any other, but never alters one, and changes nothing outside that device.
 - It chooses 204 if the named list is remembered and is exactly the feed, and only then.
 - Otherwise it chooses the smaller of the whole list and the patch, and the patch if they tie. If the named list isn't remembered, it chooses the whole list.
 - It sends what it chose, or 412 if that's over the cap.
@@ -149,6 +151,7 @@ Ask the reader, and if they agree, send the same sync with `max` set to the cost
 
 ### Where the proofs stop
 - They're about calls that return. That a sync finishes, and doesn't panic, is only tested. A request can also get an error, as when the disk is full.
+- A sync that has no room to save (507) doesn't count as naming its version, though a phone that's current still gets 204. That only such a sync is answered without being saved is only tested.
 - They trust the store to keep its tables and indexes, and the server library to say who is calling, and to compress and send the reply.
 - They don't cover restoring a backup, after which a post's id can be used again. Until a phone syncs, the rest of a post that it holds may then come from another post.
 - They cover one sync at a time. Each is proved to leave what the next one needs, if the phone follows "What a phone does" and no random version name is drawn twice.
@@ -161,7 +164,7 @@ Every change is also tested against `State.rules` as it runs, so a bug would sav
 ### Only tested
 - That each route passes its own caller to the proved code, and does nothing besides.
 - The formula for a post's score, apart from the twelve hours for a followed topic, and how much later than the last a post counts as made.
-- That a device keeps the versions that were sent or quoted most recently, and no more than eight.
+- That a device keeps the versions that were sent or quoted most recently, and no more than eight, and that registering it again keeps the one that was last named, if that fits.
 - That a patch changes counts and texts first, and removes posts from the top down.
 - That the JSON uses the letters shown above, is put into the reply unchanged, and is measured correctly when the smaller reply is chosen and the cap is applied.
 - That `max` and `from` are read correctly, that a 412's JSON has the cost, that the same sync then costs just what was quoted, and that a 204 is within any cap.

@@ -14,8 +14,9 @@ const max_versions = 8
 
 pub type Device {
   pub readonly limit: Limit,
-  pub preview: Preview? = none,                          // none for whole texts
+  pub preview: Preview? = none,  // none for whole texts
   pub readonly versions: Map<Text, List<Seen>> = Map(),  // by name, in the order last offered
+  pub readonly last_named: Text = "",  // the last remembered version that the phone said it held
 }
   // A patch never starts from a list that's already too long for the phone.
   claim every _, posts in @versions { posts.size <= @limit }
@@ -26,7 +27,7 @@ pub fn Device.new(limit: Limit) -> Device { Device { limit } }
 
 // Forgets the versions that no longer fit, so a phone that names one gets a whole list.
 pub fn Device.set_limit(edit self, limit: Limit) {
-  claim @limit == limit and @preview == old @preview
+  claim @limit == limit and @preview == old @preview and @last_named == old @last_named
   claim every name: Text {
     @versions.get(name)
       == if (old @versions).get(name) is some(posts) and posts.size <= limit {
@@ -40,19 +41,25 @@ pub fn Device.set_limit(edit self, limit: Limit) {
   @limit = limit
 }
 
+// A phone that names no version, or an unknown one, may still hold the last one that it named.
+pub fn Device.note_named(edit self, have: Str) {
+  if @versions.has(have) { @last_named = have }
+}
+
 // Returns the name of the version that has `posts`, which is `new_name` unless there's one already.
 // Either way it becomes the newest, since the phone may be about to hold it.
 //
-// `in_use` is the version that the phone says it holds. That one is never dropped to make room, so
-// the phone can still be sent a patch however many replies are lost.
-pub fn Device.remember(edit self, take posts: List<Seen>, new_name: Str, in_use: Str) -> Text {
+// The version that the phone last named is never dropped to make room, so the phone can still be
+// sent a patch however many replies are lost or refused.
+pub fn Device.remember(edit self, take posts: List<Seen>, new_name: Str) -> Text {
   require posts.size <= @limit, not @versions.has(new_name)
   proved require posts.all_distinct(seen => seen.id)
   claim @versions.get(result) == some(old posts)
     and @limit == old @limit
     and @preview == old @preview
+    and @last_named == old @last_named
   claim result == new_name or @versions == old @versions
-  claim if (old @versions).has(in_use) { @versions.has(in_use) }
+  claim if (old @versions).has(@last_named) { @versions.has(@last_named) }
 
   // A name never comes to mean another list.
   claim every name, listed in @versions {
@@ -63,7 +70,8 @@ pub fn Device.remember(edit self, take posts: List<Seen>, new_name: Str, in_use:
   if @versions.has(version) {
     @versions.retain((name, _) => name != version)
   } else if @versions.size >= max_versions {
-    oldest = @versions.keys().first_where(name => name != in_use) else panic("there are several")
+    oldest =
+      @versions.keys().first_where(name => name != @last_named) else panic("there are several")
     @versions.retain((name, _) => name != oldest)
   }
 

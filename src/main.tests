@@ -1370,6 +1370,48 @@ test "asking for a whole list, or what it costs, doesn't lose the phone's versio
   })
 }
 
+test "a version that was only named by a sync that got 204 is kept too" with scenarios {
+  with_server(() => {
+    ada = sign_up("ada")
+    post_many(ada, 40)
+    var phone = Phone(ada, limit: 40)
+    expect phone.sync() == :whole and phone.sync() == :nothing
+    kill()
+    start([])
+    for _ in 0..12 {
+      post_many(ada, 1)
+      _ = Phone { ..phone, version: "" }.quote()
+    }
+
+    expect phone.sync() == :patch
+  })
+}
+
+test "whatever fails, a version whose sync was quoted outlasts the syncs that race it"
+    with scenarios {
+  with_server(() => {
+    ada = post_the_news()
+    var phone = Phone(ada, limit: 3)
+    _ = phone.sync()
+    forgetful = Phone { ..phone, version: "" }
+    _ = react(ada, 1)
+    replies = simulate(() => tasks.map_index(3, i => match i {
+      0 => phone.ask_for_at_most(0)
+      1 => forgetful.ask_for_at_most(0)
+      else => react(ada, 2)
+    }))
+
+    if replies[0].end is not :status(412) { return }
+    for _ in 0..8 {
+      id = post(ada, "Gone soon")
+      _ = forgetful.quote()
+      _ = ada.delete("/posts/{id}")
+    }
+
+    expect phone.sync() == :patch
+  })
+}
+
 test "a quote is the size after gzip, and holds through a restart" with scenarios {
   with_server(() => {
     ada = post_the_news()

@@ -76,6 +76,17 @@ pub fn plan_sync(edit state: State, viewer: Viewer, name: Str, have: Str, new_na
       }
   }
 
+  // So is the version that the phone last named, if this sync names none that's remembered.
+  claim if access.device(old state, viewer, name) is some(was) {
+    access.device(state, viewer, name) is some(now)
+      and now.last_named == (if was.versions.has(have) { have } else { was.last_named })
+      and if was.versions.get(now.last_named) is some(list) {
+        now.versions.get(now.last_named) == some(list)
+      } else {
+        true
+      }
+  }
+
   // It leaves no trace outside this device's row.
   claim identical(state, State { ..old state, devices: state.devices })
   claim state.devices.differs_only_at((old state).devices, (viewer.id(), name))
@@ -89,12 +100,14 @@ pub fn plan_sync(edit state: State, viewer: Viewer, name: Str, have: Str, new_na
   }
 
   held = copy device.versions.get(have)
-  saved_names = device.versions.keys()
-  version = device.remember(feed.map(card => card.seen()), new_name, in_use: have)
+  saved_names = (copy device.last_named, device.versions.keys())
+  device.note_named(have)
+  posts = feed.map(card => card.seen())
+  version = if held == some(posts) { copy have } else { device.remember(posts, new_name) }
   plan = Plan { have, held, version, feed, limit: device.limit }
 
-  // A phone that's current, or is asking again for a lost reply, costs no write.
-  if not plan.is_current() and device.versions.keys() != saved_names {
+  // A phone that's asking again, while it's current or for a lost reply, costs no write.
+  if (device.last_named, device.versions.keys()) != saved_names {
     access.save_device(edit state, viewer, name, device)
   }
 

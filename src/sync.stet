@@ -1,5 +1,6 @@
 // The route that brings a phone up to date.
 import codec
+import error
 import json { Json }
 import server/compression
 import server/http { Request, Response, SignedIn }
@@ -55,13 +56,23 @@ fn sync(caller: SignedIn<Text>, request: Request, name: DeviceName, asking: Aski
 
   // The version is saved even if the reply turns out to be over the cap. Its name affects the size
   // after gzip, so the phone has to get the same one when it accepts the quote.
-  plan = database.change(caller, (state, tx) => {
-    plan_sync(edit state, access.writer_for(tx), name, asking.have, new_version_name())
-  })
-
+  plan = save_plan(caller, name, asking.have)
   reply = reply_to(request, plan)
   cost = body_size(reply)
   if asking.cap() is some(cap) and cost > cap { quote(cost) } else { reply }
+}
+
+fn save_plan(caller: SignedIn<Text>, name: DeviceName, have: Str) -> Plan {
+  database.change(caller, (state, tx) => {
+    plan_sync(edit state, access.writer_for(tx), name, have, new_version_name())
+  }) catch error.Error { status: 507, .. } {
+    // A phone that's current is told so even if there's no room to save which version it named.
+    database.change(caller, (state, tx) => {
+      plan = plan_sync(edit state, access.writer_for(tx), name, have, new_version_name())
+      if plan.is_current() { tx.rollback() }
+      plan
+    })
+  }
 }
 
 data Quote is Json { cost: Size }
