@@ -3,7 +3,6 @@
 ## Open questions
 - **May an admin from an earlier build be logged out once, though the password is the same?** A start with the same password should end no token. But the accounts library checks a password only during a request, so a start compares `ADMIN_PASSWORD` with a hash of its own, which earlier builds didn't save. With no hash it takes the password as changed, since otherwise a leaked one would survive the upgrade.
 - **May a phone that's current get 204 when there's no room to save which version it named?** It does, as it always has on a full disk, since a 507 wouldn't keep the version either. So rule 17 leaves out that sync, and any that gets an error.
-- **May a full phone lose one post just before each new one comes?** "Send the new posts first" asks for inserts before removals in every patch, but on a full phone that would break rule 2. So rule 2 wins there, as rule 13 says. A phone is full whenever the community has enough posts, so this is the usual case.
 
 ## What must always hold
 1. After my phone applies a patch to the version that it names, it shows exactly my current feed, cut to my preview.
@@ -17,8 +16,8 @@
 9. Data that an earlier build saved still opens, with every member and post as it was.
 10. After any successful sync, each text on my phone is within my preview, and that text followed by its rest is exactly the post.
 11. I'm never sent a list or a patch that's larger than my `max`.
-12. If nothing changes after a sync is refused, the same sync with `max` set to the quoted cost succeeds, with exactly that many bytes. However often it's refused, the version that it named can still be patched.
-13. A patch doesn't make me wait for a new post behind a removal that could have come later. Its inserts come before its removals, except that when my phone is at its limit, one removal comes just before the insert that needs the room.
+12. If nothing changes after a sync is refused, the same sync with `max` set to the quoted cost succeeds, with exactly that many bytes, unless the reply is over 256 KB and the server is busy for just one of the two. However often it's refused, the version that it named can still be patched.
+13. A patch doesn't make me wait for a new post behind a removal that could have come later. Its inserts come before its removals, except that when my phone is at its limit, one removal comes just before the insert that needs the room. So a full phone may lose one post just before each new one comes.
 14. New posts reach my phone best first.
 15. Nobody can raise their phones' limits to over 400 in all.
 16. Whatever the clock did, a new post outranks every earlier one that has no more reactions, followed topics aside.
@@ -45,8 +44,9 @@
 - A `preview` of null, or an empty `max` or `from`, gets 400. A `max` may have any number of digits.
 - A busy server doesn't compress a reply of over 256 KB, so its cost can differ from a quote that was given when the load was different. It's still never sent if it's over `max`.
 - A dismissed moderator loses the right at once. The admin is a moderator too, and can't be dismissed.
+- A dismissed moderator's retry of an earlier request may get 409, whether or not they've been banned, and saves nothing.
 - A new `ADMIN_NAME` that nobody has adds another admin. The earlier one stays, so a leaked password is replaced under its own name.
 - A moderator or the admin can't be banned. Appointing a banned member lifts the ban, and dismissing a member changes no ban.
 - A ban is on one account, and its owner may join again under a new name.
 - A ban lasts through any restart, and covers every token. It stops only new posts and reactions, and earlier ones stay.
-- A banned member's retry, under the `Idempotency-Key` of a post or a reaction that was saved, gets its first reply. A post that's invalid anyway gets its 400. Otherwise the ban's 403 comes before a 404, a 409 or a 429.
+- A banned member's retry, under the `Idempotency-Key` of a post or a reaction that was saved, gets its first reply, unless they've since been dismissed as a moderator. A post that's invalid anyway gets its 400. Otherwise the ban's 403 comes before a 404, a 409 or a 429.

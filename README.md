@@ -102,7 +102,7 @@ To show the rest of a post, call `GET /posts/:id/text?from=N`, where N is the si
 ### A cap
 Add `max=BYTES` to a sync, with or without a preview. Anything but a whole number, 0 or more, gets 400. If the body would be larger, after any gzip, the reply is 412 with its size. That isn't a successful sync, so the phone keeps its list and its version, which can still be patched however often it's refused.
 
-Ask the reader, and if they agree, send the same sync with `max` set to the cost. If nothing has changed, it succeeds with exactly that many bytes, and otherwise it may get a new quote. A phone that's current gets 204, even with `max=0`.
+Ask the reader, and if they agree, send the same sync with `max` set to the cost. If nothing has changed, it succeeds with exactly that many bytes, and otherwise it may get a new quote. So may a reply of over 256 KB that a busy server doesn't compress. A phone that's current gets 204, even with `max=0`.
 
 ## How sure it is
 ### Proved

@@ -1044,6 +1044,16 @@ test "only a moderator can ban, and only an ordinary member can be banned" with 
   })
 }
 
+test "a dismissed moderator's retry gets 409, and saves nothing" with scenarios {
+  with_server(() => {
+    retrying = sign_up_moderator("musa").with_header("idempotency-key", "k")
+    expect post(retrying, "Light don come") == 1
+    expect log_in("chief").delete("/moderators/musa").status() == 204
+    expect send_post(retrying, "Light don come").status() == 409
+    expect stored_rows("posts").size == 1
+  })
+}
+
 test "appointing a banned member lifts the ban, and dismissing one doesn't" with scenarios {
   with_server(() => {
     ada = sign_up("ada")
