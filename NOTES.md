@@ -31,7 +31,7 @@
 - A topic or a device's name is 1 to 32 lower-case letters, digits or hyphens.
 - A member may post 120 times an hour (then 429), follow 50 topics (400), and have 10,000 posts, 100,000 reactions and 20 devices (409).
 - The 120 are posts that were saved, even if they've since been removed. A retry or a refused post isn't counted, and a restart doesn't reset the count.
-- An `Idempotency-Key` lasts seven days on any write that takes one, and a member may have 100,000 at once (then 429).
+- An `Idempotency-Key` lasts seven days on any write that takes one, and a member may have 100,000 at once (then 429). One that a build with one-day keys saved still ends after its day.
 - A token lasts 30 days from its login. A member has up to 20, and another login ends the least recently used. Moving the clock by weeks, either way, can end one early.
 - A post shows its author's sign-in name, even if that's an email address. A member may react to their own post.
 - A device has up to eight remembered versions: the one that the phone last named, and the others that were sent or quoted most recently. A quoted one is kept since its name affects the size after gzip. A version that's unknown gets the whole list.

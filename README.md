@@ -172,6 +172,7 @@ Every change is also tested against `State.rules` as it runs, so a bug would sav
 - Which names may join, and which characters count as blank.
 - That the other routes accept a valid request and save what was asked, such as a phone's limit and preview or a post's text and author's name.
 - Who is a moderator: that a new member isn't one, that only the admin appoints one, and that a dismissed one loses the right.
+- That a start looks for the latest post in an earlier build's data before any request is served.
 - That a start replaces only the named admin's password, and ends their tokens just when it does.
 - That a ban falls on the member who was named and never on a moderator, that an appointment lifts it, and that a banned member can still do everything else.
 - That version names are long enough not to repeat, among 20,000.
