@@ -48,8 +48,8 @@ class Phone:
     def register(self, **settings):
         call(self.token, "PUT", f"/devices/{self.name}", {"limit": LIMIT, **settings})
 
-    def quote(self):
-        path = f"/devices/{self.name}/sync?have={self.version}&max=0"
+    def quote(self, is_whole=False):
+        path = f"/devices/{self.name}/sync?have={'' if is_whole else self.version}&max=0"
         return call(self.token, "POST", path, encoding=self.encoding, statuses=[412])[0]["cost"]
 
     def sync(self, cost=None):
@@ -132,7 +132,11 @@ def check(pool):
         rest, _ = call(reader, "GET", f"/posts/{top['i']}/text?from=20", encoding=phone.encoding)
         assert top["t"] + rest["t"] == fresh.posts[0]["t"]
         phone.register()
-        assert phone.sync(phone.quote()) == "patch" and phone.posts == fresh.posts
+        cost, whole_cost = phone.quote(), phone.quote(is_whole=True)
+        kind = phone.sync(cost)
+        assert cost <= whole_cost and phone.posts == fresh.posts
+        # After gzip, the order in which the authors' posts were saved decides which is smaller.
+        assert kind == "patch" or (phone.encoding == "gzip" and cost == whole_cost)
 
 
 server = subprocess.Popen([os.environ["PROGRAM"]], stdout=subprocess.PIPE, stderr=open("log", "w"))
