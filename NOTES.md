@@ -1,9 +1,5 @@
 # Notes
 
-## Open questions
-- **May an admin from an earlier build be logged out once, though the password is the same?** A start with the same password should end no token. But the accounts library checks a password only during a request, so a start compares `ADMIN_PASSWORD` with a hash of its own, which earlier builds didn't save. With no hash it takes the password as changed, since otherwise a leaked one would survive the upgrade.
-- **May a phone that's current get 204 when there's no room to save which version it named?** It does, as it always has on a full disk, since a 507 wouldn't keep the version either. So rule 17 leaves out that sync, and any that gets an error.
-
 ## What must always hold
 1. After my phone applies a patch to the version that it names, it shows exactly my current feed, cut to my preview.
 2. My phone never holds more posts than its limit, even partway through a patch.
@@ -16,12 +12,12 @@
 9. Data that an earlier build saved still opens, with every member and post as it was.
 10. After any successful sync, each text on my phone is within my preview, and that text followed by its rest is exactly the post.
 11. I'm never sent a list or a patch that's larger than my `max`.
-12. If nothing changes after a sync is refused, the same sync with `max` set to the quoted cost succeeds, with exactly that many bytes, unless the reply is over 256 KB and the server is busy for just one of the two. However often it's refused, the version that it named can still be patched.
+12. If nothing changes after a sync is refused, the same sync with `max` set to the quoted cost succeeds, with exactly that many bytes. The exception is a reply of over 256 KB, if the server is too busy to compress it for just one of the two.
 13. A patch doesn't make me wait for a new post behind a removal that could have come later. Its inserts come before its removals, except that when my phone is at its limit, one removal comes just before the insert that needs the room. So a full phone may lose one post just before each new one comes.
 14. New posts reach my phone best first.
 15. Nobody can raise their phones' limits to over 400 in all.
 16. Whatever the clock did, a new post outranks every earlier one that has no more reactions, followed topics aside.
-17. The version that my phone last named can be patched, whatever was asked in between.
+17. The version that my phone last named can be patched, whatever was asked or refused in between. A sync that gets an error other than 412 may not count as naming it. Nor does one count that gets 204 when there's no room to save.
 
 ## Other rules
 - Anyone may join, and every member can be shown every post. A post can't be edited, and a removal is final.
@@ -32,6 +28,7 @@
 - A member may post 120 times an hour (then 429), follow 50 topics (400), and have 10,000 posts, 100,000 reactions and 20 devices (409).
 - The 120 are posts that were saved, even if they've since been removed. A retry or a refused post isn't counted, and a restart doesn't reset the count.
 - An `Idempotency-Key` lasts seven days on any write that takes one, and a member may have 100,000 at once (then 429). One that a build with one-day keys saved still ends after its day.
+- A retry under the key of a request that was saved gets its first reply, even if the member has since been banned. But a dismissed moderator's may get 409, and saves nothing.
 - A token lasts 30 days from its login. A member has up to 20, and another login ends the least recently used. Moving the clock by weeks, either way, can end one early.
 - A post shows its author's sign-in name, even if that's an email address. A member may react to their own post.
 - A device has up to eight remembered versions: the one that the phone last named, and the others that were sent or quoted most recently. A quoted one is kept since its name affects the size after gzip. A version that's unknown gets the whole list.
@@ -42,11 +39,9 @@
 - A sync ignores `Idempotency-Key`, and always answers with the feed as it is now.
 - A sync that can't save which version it's sending or quoting, as when the disk is full (507), gets an error. After that or a 412, the phone keeps the list that it has, even a removed post.
 - A `preview` of null, or an empty `max` or `from`, gets 400. A `max` may have any number of digits.
-- A busy server doesn't compress a reply of over 256 KB, so its cost can differ from a quote that was given when the load was different. It's still never sent if it's over `max`.
 - A dismissed moderator loses the right at once. The admin is a moderator too, and can't be dismissed.
-- A dismissed moderator's retry of an earlier request may get 409, whether or not they've been banned, and saves nothing.
 - A new `ADMIN_NAME` that nobody has adds another admin. The earlier one stays, so a leaked password is replaced under its own name.
 - A moderator or the admin can't be banned. Appointing a banned member lifts the ban, and dismissing a member changes no ban.
 - A ban is on one account, and its owner may join again under a new name.
 - A ban lasts through any restart, and covers every token. It stops only new posts and reactions, and earlier ones stay.
-- A banned member's retry, under the `Idempotency-Key` of a post or a reaction that was saved, gets its first reply, unless they've since been dismissed as a moderator. A post that's invalid anyway gets its 400. Otherwise the ban's 403 comes before a 404, a 409 or a 429.
+- A banned member's post that's invalid anyway gets its 400. Otherwise the ban's 403 comes before a 404, a 409 or a 429.
