@@ -1,11 +1,10 @@
 // These tests run the real server on a simulated network, disk and clock.
 import gzip
-import json
 import random
 import sim
 import tasks
 import unicode
-import server/access_test { Customer }
+import server/access_test
 import server/request_search
 import server/scenarios {
   Reply, TestClient, anonymous, as_user, checkpoint, day, kill, move_clock, power_loss,
@@ -14,27 +13,11 @@ import server/scenarios {
 import server/two_worlds
 import ./community { Community }
 import ./phone { Phone, Received }
-
-fn with_server(scenario: fn()) {
-  scenarios.run(main, settings: ["ADMIN_NAME=chief", "ADMIN_PASSWORD=chief password"], scenario)
-}
-
-fn sign_up(name: Str) -> TestClient {
-  as_user(name).with_login(anonymous().post("/join", "name={name}&password={name}+password", :form))
-}
-
-fn log_in(name: Str) -> TestClient {
-  as_user(name)
-    .with_login(anonymous().post("/login", "name={name}&password={name}+password", :form))
-}
-
-fn send_post(author: TestClient, text: Str, topic: Str = "news") -> Reply {
-  author.post("/posts", json.object().put("topic", topic).put("text", text).finish())
-}
-
-// Returns the new post's id.
-fn post(author: TestClient, text: Str, topic: Str = "news") -> Int {
-  send_post(author, text, topic).int_at("id")
+import ./scenes/helpers {
+  ban, change_the_news, cut_to_20, eagles, follow, fuel, is_bad_name, is_form_of, is_signed_in,
+  join_as, lift_ban, light, limits_of, log_in, phone_with_the_news, post, post_many, post_the_news,
+  react, register, send_post, set_up_customer, sign_up, sign_up_moderator, steps_in, sync_steps,
+  texts_on, try_login, with_server,
 }
 
 test "a post is saved once for each idempotency key, and survives a crash" with scenarios {
@@ -191,10 +174,6 @@ test "only the posts that a member saved in the last hour decide whether they ma
   })
 }
 
-fn register(owner: TestClient, name: Str, limit: Int) -> Reply {
-  owner.put("/devices/{name}", json.object().put("limit", limit).finish())
-}
-
 test "a member registers, changes and forgets their own devices" with scenarios {
   with_server(() => {
     (ada, bayo) = (sign_up("ada"), sign_up("bayo"))
@@ -239,16 +218,6 @@ test "a member's phones can hold 400 posts between them" with scenarios {
   })
 }
 
-// The limit of each of a member's phones, by name.
-fn limits_of(owner: TestClient) -> Map<Text, Int> {
-  var limits = Map<Text, Int>()
-  for phone in json.parse(owner.get("/devices").body).at("devices").items() {
-    limits[phone.at("name").text()] = phone.at("limit").int()
-  }
-
-  limits
-}
-
 test "a phone's limit is refused just when it would take its owner's total over 400"
     with scenarios {
   var rng = random.new(each(1, 2, 3))
@@ -285,10 +254,6 @@ test "limits that are raised at the same time can't add up to over 400" with sce
     replies = simulate(only: [], () => tasks.map_index(3, i => register(ada, names[i], 200)))
     expect replies.any(reply => reply.status() == 409) and limits_of(ada).values().sum() == 400
   })
-}
-
-fn post_many(author: TestClient, count: Int) {
-  for i in 0..count { _ = post(author, "Post {i}") }
 }
 
 test "a phone gets a whole list, then nothing, then a patch with only the new text" with scenarios {
@@ -463,8 +428,6 @@ test "whatever fails, any reply that arrives can be patched from" with scenarios
   })
 }
 
-fn react(member: TestClient, id: Int) -> Reply { member.put("/posts/{id}/reaction", "") }
-
 test "a reaction costs one count and one move, and can be taken back" with scenarios {
   with_server(() => {
     (ada, bayo) = (sign_up("ada"), sign_up("bayo"))
@@ -493,10 +456,6 @@ test "reactions at the same time are each counted once" with scenarios {
     var phone = Phone(readers[0], limit: 1)
     expect phone.sync() == :whole and phone.posts[0].reactions == 2
   })
-}
-
-fn follow(reader: TestClient, names: [Text]) -> Reply {
-  reader.put("/topics", json.object().put("topics", names).finish())
 }
 
 test "following a topic lifts its posts by twelve hours, for that reader alone" with scenarios {
@@ -816,14 +775,6 @@ test "a member can be made a moderator, whatever their name" with scenarios {
   })
 }
 
-fn join_as(name: Str) -> Reply {
-  anonymous().post("/join", json.object().put("name", name).put("password", "a long one").finish())
-}
-
-fn is_bad_name(reply: Reply) -> Bool {
-  reply.status() == 400 and reply.text_at("error") == "bad_name"
-}
-
 test "a stranger can't join under a copy of the admin's name" with scenarios {
   with_server(() => {
     for name in ["\u{1ecc}l\u{e1}", "Ɗanjuma", "Tunde Bakare", "ada@example.ng", "chlef"] {
@@ -843,16 +794,6 @@ test "the operator may give the admin a name that a new member couldn't have" wi
   scenarios.run(main, settings: ["ADMIN_NAME=шеф", "ADMIN_PASSWORD=шеф password"], () => {
     expect log_in("шеф".percent_encode()).get("/devices").status() == 200
   })
-}
-
-fn try_login(name: Str, password: Str) -> Reply {
-  anonymous().post("/login", json.object().put("name", name).put("password", password).finish())
-}
-
-fn is_signed_in(member: TestClient) -> Bool {
-  status = member.get("/devices").status()
-  expect status is 200 | 401
-  status == 200
 }
 
 test "a start with a new password replaces the admin's, and ends only the admin's tokens"
@@ -945,12 +886,6 @@ test "whatever fails as the admin's password is replaced, the old token is never
   })
 }
 
-// Whether `c` becomes `letters` when its case is changed, or its width or style is dropped.
-fn is_form_of(c: Char, letters: Set<Text>) -> Bool {
-  forms = ["{unicode.lower_char(c)}", "{unicode.fold_char(c)}", unicode.nfkc("{c}")]
-  forms.any(form => letters.has(form)) or letters.has(unicode.lower(unicode.upper("{c}")))
-}
-
 // It tries the Latin letters and accents, every other form of an allowed letter, such as the Kelvin
 // sign, and a sample of the rest of Unicode.
 test "a new name is accepted just when each of its characters is allowed" with scenarios {
@@ -972,18 +907,6 @@ test "a new name is accepted just when each of its characters is allowed" with s
       }
     }
   })
-}
-
-fn ban(caller: TestClient, name: Str) -> Reply { caller.put("/bans/{name.percent_encode()}", "") }
-
-fn lift_ban(caller: TestClient, name: Str) -> Reply {
-  caller.delete("/bans/{name.percent_encode()}")
-}
-
-fn sign_up_moderator(name: Str) -> TestClient {
-  moderator = sign_up(name)
-  expect log_in("chief").put("/moderators/{name}", "").status() == 204
-  moderator
 }
 
 test "a banned member can't post or react, and can do everything else" with scenarios {
@@ -1137,28 +1060,6 @@ test "whatever fails, nothing that a member sends is saved after their ban is co
   })
 }
 
-const light = "Light don come for Surulere since morning"
-const fuel = "Fuel don reach now ₦900 per litre"
-const eagles = "Eagles win the match"
-
-// Returns Ada, who has written posts 1 to 3.
-fn post_the_news() -> TestClient {
-  ada = sign_up("ada")
-  for text in [light, fuel, eagles] { _ = post(ada, text) }
-  ada
-}
-
-// The text of each post on the phone, and how many bytes are left out of it.
-fn texts_on(phone: Phone) -> List<(Text, Int)> {
-  phone.posts.map(shown => (shown.text, shown.left_out))
-}
-
-const cut_to_20: List<(Text, Int)> = [
-  (eagles, 0),
-  ("Fuel don reach now ", 16),
-  ("Light don come for S", 21),
-]
-
 test "a phone with a preview gets the start of each text, and the owner's others get all of it"
     with scenarios {
   with_server(() => {
@@ -1179,13 +1080,6 @@ test "a phone with a preview gets the start of each text, and the owner's others
     itel.set_preview(2_000)
     expect itel.sync() == :patch and itel.posts == tecno.posts
   })
-}
-
-// Syncs, and returns the JSON of the patch's steps.
-fn sync_steps(edit phone: Phone) -> Text {
-  reply = phone.ask()
-  expect phone.receive(reply) == :patch
-  reply.json_at("patch.2")
 }
 
 test "a new preview costs one step for each text that changes" with scenarios {
@@ -1458,30 +1352,6 @@ test "whatever fails, syncs at the same time get one quote, which is then honore
   })
 }
 
-const later_news = ["Market go open by eight", "Bridge don clear", "Water don rush"]
-
-// Returns Ada's phone, synced once she has written posts 1 to 4.
-fn phone_with_the_news(limit: Int = 10) -> Phone {
-  ada = post_the_news()
-  _ = post(ada, "Rain dey fall for Ikeja, carry umbrella")
-  var phone = Phone(ada, limit)
-  expect phone.sync() == :whole
-  phone
-}
-
-fn change_the_news(ada: TestClient, removed: [Int], added: [Int]) {
-  for id in removed { expect ada.delete("/posts/{id}").status() == 204 }
-  for id in added { expect post(ada, later_news[id - 5]) == id }
-}
-
-// A patch's steps, with "5 at 0" for an insert of post 5, and the JSON of any other.
-fn steps_in(reply: Reply) -> List<Text> {
-  json.parse(reply.body).at("patch").item(2).items().map(step => {
-    at = step.at("i").item(0).opt_int() else return copy step.json()
-    "{step.at("i").item(1).at("i").int()} at {at}"
-  })
-}
-
 test "a new post comes before a removal" with scenarios {
   with_server(() => {
     var phone = phone_with_the_news()
@@ -1590,22 +1460,6 @@ test "a phone that keeps none of its posts gets the whole list" with scenarios {
     reply = phone.ask()
     expect reply.bytes().size == 107 and phone.receive(reply) == :whole and phone.ids() == [5]
   })
-}
-
-// The next two tests find each route by themselves, starting from the requests that are sent here.
-fn set_up_customer(name: Str) -> Customer {
-  (owner, spare) = (sign_up(name), log_in(name))
-  _ = react(owner, post(owner, "{name} says hello"))
-  _ = follow(owner, ["{name}-fans"])
-  _ = register(owner, "{name}-phone", 2)
-  _ = owner.post("/devices/{name}-phone/sync", "")
-  _ = owner.post("/devices/{name}-phone/sync?max=100000", "")
-  Customer {
-    people: [owner],
-    staff: [log_in("chief")],
-    staff_only: ["/moderators/*", "/bans/*"],
-    leavers: [(spare, spare.new_request("POST", "/logout", ""))],
-  }
 }
 
 test "each route keeps members apart" with scenarios {
