@@ -7,7 +7,7 @@ import unicode
 import server/access_test
 import server/request_search
 import server/scenarios {
-  Reply, TestClient, anonymous, as_user, checkpoint, day, kill, move_clock, power_loss,
+  BodyType, Reply, TestClient, anonymous, as_user, checkpoint, day, kill, move_clock, power_loss,
   set_disk_fault, start, stored_rows, wait,
 }
 import server/two_worlds
@@ -15,9 +15,9 @@ import ./community { Community }
 import ./phone { Phone, Received }
 import ./scenes/helpers {
   ban, change_the_news, cut_to_20, eagles, follow, fuel, is_bad_name, is_form_of, is_signed_in,
-  join_as, lift_ban, light, limits_of, log_in, phone_with_the_news, post, post_many, post_the_news,
-  react, register, send_post, set_up_customer, sign_up, sign_up_moderator, steps_in, sync_steps,
-  texts_on, try_login, with_server,
+  kill_and_start, lift_ban, light, limits_of, log_in, phone_with_the_news, post, post_many,
+  post_the_news, react, receive_patch, register, send_join, send_login, send_post, set_up_customer,
+  sign_up, sign_up_moderator, texts_on, with_server,
 }
 
 test "a post is saved once for each idempotency key, and survives a crash" with scenarios {
@@ -27,8 +27,7 @@ test "a post is saved once for each idempotency key, and survives a crash" with 
       expect post(ada.with_header("idempotency-key", "k"), "Light don come") == 1
     }
 
-    kill()
-    start([])
+    kill_and_start()
     expect post(ada, "Light don go") == 2
   })
 }
@@ -49,8 +48,7 @@ test "a retry is safe for seven days, through a restart" with scenarios {
       retry = send_post(posting, "Light don come")
       expect retry.status() == 201 and retry.body == first.body
       expect react(reacting, 1).status() == 204
-      kill()
-      start([])
+      kill_and_start()
     }
 
     expect phone.sync() == :whole and phone.ids() == [1] and phone.posts[0].reactions == 0
@@ -124,8 +122,7 @@ test "a restart doesn't give a member another 120 posts" with scenarios {
   with_server(() => {
     ada = sign_up("ada")
     post_many(ada, 120)
-    kill()
-    start([])
+    kill_and_start()
     expect send_post(ada, "Buy my phone").status() == 429
   })
 }
@@ -162,10 +159,7 @@ test "only the posts that a member saved in the last hour decide whether they ma
           set_disk_fault(:ok)
         }
         :removal => { _ = ada.delete("/posts/{earlier}") }
-        :restart => {
-          kill()
-          start([])
-        }
+        :restart => kill_and_start()
         :pause => wait(25m)
       }
     }
@@ -340,8 +334,7 @@ test "a phone still gets a patch after many lost replies and a restart" with sce
       _ = phone.ask()
     }
 
-    kill()
-    start([])
+    kill_and_start()
     expect phone.sync() == :patch and phone.ids() == List.filled_by(40, i => 52 - i)
   })
 }
@@ -484,8 +477,7 @@ test "new posts go on top after a clock that was a year ahead is put right" with
     post_many(sign_up("ada"), 30)
     move_clock(-365 * day)
     wait(7 * day)
-    kill()
-    start([])
+    kill_and_start()
 
     bayo = sign_up("bayo")
     var phone = Phone(bayo, limit: 30)
@@ -527,10 +519,7 @@ test "however the clock is moved, the feed is what a plain model says it should 
           ada = log_in("ada")  // A token that's dated far ahead is refused.
           phone.owner = ada
         }
-        else => {
-          kill()
-          start([])
-        }
+        else => kill_and_start()
       }
 
       _ = phone.sync()
@@ -770,29 +759,39 @@ test "through a busy day, each phone shows what a plain model says it should" wi
 test "a member can be made a moderator, whatever their name" with scenarios {
   name = each("ada@example.ng", "Ọlá")
   with_server(() => {
-    _ = sign_up(name.percent_encode())
+    _ = sign_up(name)
     expect log_in("chief").put("/moderators/{name.percent_encode()}", "").status() == 204
+  })
+}
+
+test "a member can join by form or by JSON, and log in by either" with scenarios {
+  (joins_by, logs_in_by) = (each(BodyType.form, BodyType.json), each(BodyType.form, BodyType.json))
+  with_server(() => {
+    (name, password) = ("Ọlá Obi", "rice & beans + 100%")
+    for reply in [send_join(name, password, joins_by), send_login(name, password, logs_in_by)] {
+      expect is_signed_in(as_user(name).with_login(reply))
+    }
   })
 }
 
 test "a stranger can't join under a copy of the admin's name" with scenarios {
   with_server(() => {
     for name in ["\u{1ecc}l\u{e1}", "Ɗanjuma", "Tunde Bakare", "ada@example.ng", "chlef"] {
-      expect join_as(name).status() == 200
+      expect send_join(name).status() == 200
     }
 
     // The last is another spelling of a name that's now taken.
     for name in ["ch\u{456}ef", "ch\u{131}ef", "ｃｈｉｅｆ", "\u{1ecc}la\u{301}"] {
-      expect is_bad_name(join_as(name))
+      expect is_bad_name(send_join(name))
     }
 
-    expect join_as("Chief").status() == 409
+    expect send_join("Chief").status() == 409
   })
 }
 
 test "the operator may give the admin a name that a new member couldn't have" with scenarios {
   scenarios.run(main, settings: ["ADMIN_NAME=шеф", "ADMIN_PASSWORD=шеф password"], () => {
-    expect log_in("шеф".percent_encode()).get("/devices").status() == 200
+    expect log_in("шеф").get("/devices").status() == 200
   })
 }
 
@@ -800,21 +799,21 @@ test "a start with a new password replaces the admin's, and ends only the admin'
     with scenarios {
   scenarios.run(main, settings: ["ADMIN_NAME=chief", "ADMIN_PASSWORD=a long secret"], () => {
     (ada, musa) = (sign_up("ada"), sign_up("musa"))
-    leaked = as_user("chief").with_login(try_login("chief", "a long secret"))
+    leaked = as_user("chief").with_login(send_login("chief", "a long secret"))
     expect leaked.put("/moderators/musa", "").status() == 204
     start([])
     expect is_signed_in(leaked)
 
     start(["ADMIN_PASSWORD=another long secret"])
-    expect not is_signed_in(leaked) and try_login("chief", "a long secret").status() == 401
-    chief = as_user("chief").with_login(try_login("chief", "another long secret"))
+    expect not is_signed_in(leaked) and send_login("chief", "a long secret").status() == 401
+    chief = as_user("chief").with_login(send_login("chief", "another long secret"))
     expect musa.delete("/posts/{post(ada, "Send your PIN")}").status() == 204
     expect chief.put("/moderators/ada", "").status() == 204
 
     since = checkpoint()
     start(["ADMIN_PASSWORD=x"])
     expect since.was_logged("the admin's password wasn't changed") and is_signed_in(chief)
-    expect try_login("chief", "another long secret").status() == 200
+    expect send_login("chief", "another long secret").status() == 200
   })
 }
 
@@ -822,7 +821,7 @@ test "the admin's settings can't take over a member's account" with scenarios {
   with_server(() => {
     ada = sign_up("ada")
     start(["ADMIN_NAME=ada", "ADMIN_PASSWORD=another long secret"])
-    expect is_signed_in(ada) and try_login("ada", "another long secret").status() == 401
+    expect is_signed_in(ada) and send_login("ada", "another long secret").status() == 401
     expect log_in("ada").put("/moderators/ada", "").status() == 403
   })
 }
@@ -851,7 +850,7 @@ test "after any starts, only each admin's last good password and the tokens sinc
           and account.role == 2
           and good.has(password)
           and password != account.password {
-        expect try_login(named, account.password).status() == 401
+        expect send_login(named, account.password).status() == 401
         account.password = password
         ended.append(replace(edit account.tokens, []))
       }
@@ -860,7 +859,7 @@ test "after any starts, only each admin's last good password and the tokens sinc
       for name in accounts.keys() {
         edit account = accounts[name]
         expect account.tokens.all(token => is_signed_in(token))
-        login = try_login(name, account.password)
+        login = send_login(name, account.password)
         expect login.int_at("role") == account.role
         account.tokens.push(as_user(name).with_login(login))
       }
@@ -881,8 +880,8 @@ test "whatever fails as the admin's password is replaced, the old token is never
     })
 
     expect reply.end is not :status(200) and not is_signed_in(leaked)
-    expect try_login("chief", "chief password").status() == 401
-    expect try_login("chief", "another long secret").status() == 200
+    expect send_login("chief", "chief password").status() == 401
+    expect send_login("chief", "another long secret").status() == 200
   })
 }
 
@@ -899,7 +898,7 @@ test "a new name is accepted just when each of its characters is allowed" with s
       is_latin = code < 0x370 or 0x1e00 <= code < 0x1f00
       if not (is_latin or code % 4_999 == 0 or is_form_of(c, imitated)) { continue }
 
-      reply = join_as("{code}{c}a")
+      reply = send_join("{code}{c}a")
       if (c is ' '..='~' and c != '/') or letters.has("{c}") {
         expect reply.status() == 200
       } else {
@@ -938,8 +937,7 @@ test "a ban lasts through a restart and a new login, until a moderator lifts it"
     _ = sign_up("bayo")
     chief = log_in("chief")
     expect ban(chief, "bayo").status() == 204
-    kill()
-    start([])
+    kill_and_start()
     bayo = log_in("bayo")
     expect send_post(bayo, "Buy my phone").status() == 403
     expect lift_ban(bayo, "bayo").status() == 403
@@ -1010,7 +1008,7 @@ test "no choice of name lets a member escape a ban" with scenarios {
       List.filled_by(95, i => "{Char(u8(32 + i))}").filter(c => c != "/" and not c[0].is_letter())
     odd_names = ["ada@example.ng", "Ọlá", "...", "%2F", "%2e%2e", "%00"]
     for name in punctuation.map(c => "a{c}b") + odd_names.map(odd => copy odd) {
-      member = as_user("member").with_login(join_as(name))
+      member = as_user("member").with_login(send_join(name))
       expect ban(chief, unicode.upper(name)).status() == 204
       expect send_post(member, "Buy my phone").status() == 403
     }
@@ -1088,17 +1086,19 @@ test "a new preview costs one step for each text that changes" with scenarios {
     var phone = Phone(ada, limit: 3, preview: 20)
     _ = phone.sync()
     phone.set_preview(21)
-    expect sync_steps(edit phone) == `[{"e":[2,"u"]}]`
+    expect receive_patch(edit phone, phone.ask()) == [`{"e":[2,"u"]}`]
 
     phone.set_preview(none)
     expect ada.get("/devices").body == `{"devices":[{"name":"itel","limit":3}]}`
-    expect sync_steps(edit phone) == `[{"e":[1,"₦900 per litre"]},{"e":[2,"rulere since morning"]}]`
+    expect receive_patch(edit phone, phone.ask())
+      == [`{"e":[1,"₦900 per litre"]}`, `{"e":[2,"rulere since morning"]}`]
     expect texts_on(phone) == [(eagles, 0), (fuel, 0), (light, 0)]
 
     phone.set_preview(41)
     expect phone.sync() == :nothing
     phone.set_preview(20)
-    expect sync_steps(edit phone) == `[{"k":[1,19]},{"k":[2,20]}]` and texts_on(phone) == cut_to_20
+    expect receive_patch(edit phone, phone.ask()) == [`{"k":[1,19]}`, `{"k":[2,20]}`]
+    expect texts_on(phone) == cut_to_20
   })
 }
 
@@ -1111,10 +1111,10 @@ test "a patch starts from the texts that the phone holds, after a lost reply and
     _ = phone.ask()  // The reply is lost.
     phone.set_preview(22)
     _ = react(sign_up("bayo"), 1)
-    kill()
-    start([])
+    kill_and_start()
 
-    expect sync_steps(edit phone) == `[{"e":[1,"₦"]},{"c":[2,1]},{"e":[2,"ur"]},{"m":[2,0]}]`
+    expect receive_patch(edit phone, phone.ask())
+      == [`{"e":[1,"₦"]}`, `{"c":[2,1]}`, `{"e":[2,"ur"]}`, `{"m":[2,0]}`]
     expect texts_on(phone)
       == [("Light don come for Sur", 19), (eagles, 0), ("Fuel don reach now ₦", 13)]
     expect phone.posts[0].reactions == 1
@@ -1258,17 +1258,9 @@ test "asking for a whole list, or what it costs, doesn't lose the phone's versio
     }
 
     _ = react(ada, 8)
-    if restart == "before" {
-      kill()
-      start([])
-    }
-
+    if restart == "before" { kill_and_start() }
     expect ada.post("/devices/itel/sync{query}", "").status() == status
-    if restart == "after" {
-      kill()
-      start([])
-    }
-
+    if restart == "after" { kill_and_start() }
     reply = phone.ask()
     expect reply.bytes().size == 249 and phone.receive(reply) == :patch
   })
@@ -1280,8 +1272,7 @@ test "a version that was only named by a sync that got 204 is kept too" with sce
     post_many(ada, 40)
     var phone = Phone(ada, limit: 40)
     expect phone.sync() == :whole and phone.sync() == :nothing
-    kill()
-    start([])
+    kill_and_start()
     for _ in 0..12 {
       post_many(ada, 1)
       _ = Phone { ..phone, version: "" }.quote()
@@ -1327,8 +1318,7 @@ test "a quote is the size after gzip, and holds through a restart" with scenario
     phone.owner = ada.with_header("accept-encoding", "gzip")
     cost = phone.quote()
     for _ in 0..30 { expect phone.quote(cost - 1) == cost }
-    kill()
-    start([])
+    kill_and_start()
     expect cost < 1_000 and phone.ask_for_at_most(cost).header("content-encoding") == "gzip"
     expect phone.pay(cost) == :whole and phone.ids() == [4, 3, 2, 1]
   })
@@ -1357,8 +1347,8 @@ test "a new post comes before a removal" with scenarios {
     var phone = phone_with_the_news()
     change_the_news(phone.owner, removed: [2], added: [5])
     reply = phone.ask()
-    expect reply.bytes().size == 139 and steps_in(reply) == ["5 at 0", `{"r":3}`]
-    expect phone.receive(reply) == :patch and phone.ids() == [5, 4, 3, 1]
+    expect reply.bytes().size == 139 and receive_patch(edit phone, reply) == ["5 at 0", `{"r":3}`]
+    expect phone.ids() == [5, 4, 3, 1]
   })
 }
 
@@ -1373,9 +1363,8 @@ test "new posts come best first, and a removal goes ahead of one only to make it
   with_server(() => {
     var phone = phone_with_the_news(limit)
     change_the_news(phone.owner, removed: [1, 2], added: [5, 6, 7])
-    reply = phone.ask()
-    expect steps_in(reply) == steps.map(step => copy step)
-    expect phone.receive(reply) == :patch and phone.ids() == [7, 6, 5, 4, 3]
+    expect receive_patch(edit phone, phone.ask()) == steps.map(step => copy step)
+    expect phone.ids() == [7, 6, 5, 4, 3]
   })
 }
 
@@ -1383,9 +1372,8 @@ test "a full phone gives up one post at a time, each just before a new one" with
   with_server(() => {
     var phone = phone_with_the_news(limit: 4)
     change_the_news(phone.owner, removed: [], added: [5, 6])
-    reply = phone.ask()
-    expect steps_in(reply) == [`{"r":2}`, "6 at 0", `{"r":3}`, "5 at 1"]
-    expect phone.receive(reply) == :patch and phone.ids() == [6, 5, 4, 3]
+    expect receive_patch(edit phone, phone.ask()) == [`{"r":2}`, "6 at 0", `{"r":3}`, "5 at 1"]
+    expect phone.ids() == [6, 5, 4, 3]
   })
 }
 
@@ -1394,9 +1382,8 @@ test "a count and a move allow for a post that's still to be removed" with scena
     var phone = phone_with_the_news()
     change_the_news(phone.owner, removed: [3], added: [5])
     _ = react(sign_up("bayo"), 1)
-    reply = phone.ask()
-    expect steps_in(reply) == [`{"c":[3,1]}`, `{"m":[3,0]}`, "5 at 1", `{"r":3}`]
-    expect phone.receive(reply) == :patch
+    expect receive_patch(edit phone, phone.ask())
+      == [`{"c":[3,1]}`, `{"m":[3,0]}`, "5 at 1", `{"r":3}`]
     expect phone.posts.map(shown => (shown.id, shown.reactions)) == [(1, 1), (5, 0), (4, 0), (2, 0)]
   })
 }
@@ -1409,8 +1396,9 @@ test "a new preview costs nothing for a post that's still to be removed" with sc
     expect phone.quote(180) == 181
     reply = phone.ask_for_at_most(181)
     expect reply.bytes().size == 181
-    expect steps_in(reply) == [`{"k":[0,20]}`, `{"k":[2,19]}`, `{"k":[3,20]}`, "5 at 0", `{"r":2}`]
-    expect phone.receive(reply) == :patch and phone.ids() == [5, 4, 2, 1]
+    expect receive_patch(edit phone, reply)
+      == [`{"k":[0,20]}`, `{"k":[2,19]}`, `{"k":[3,20]}`, "5 at 0", `{"r":2}`]
+    expect phone.ids() == [5, 4, 2, 1]
     expect texts_on(phone)[0] == ("Market go open by ei", 3)
   })
 }
@@ -1420,9 +1408,8 @@ test "a limit that was raised gives the inserts room at once" with scenarios {
     var phone = phone_with_the_news(limit: 3)
     phone.set_limit(10)
     change_the_news(phone.owner, removed: [3], added: [5])
-    reply = phone.ask()
-    expect steps_in(reply) == ["5 at 0", "1 at 4", `{"r":2}`]
-    expect phone.receive(reply) == :patch and phone.ids() == [5, 4, 2, 1]
+    expect receive_patch(edit phone, phone.ask()) == ["5 at 0", "1 at 4", `{"r":2}`]
+    expect phone.ids() == [5, 4, 2, 1]
   })
 }
 
@@ -1432,12 +1419,10 @@ test "new posts come first after a lost reply and a restart" with scenarios {
     change_the_news(phone.owner, removed: [2], added: [5])
     _ = phone.ask()  // The reply is lost.
     change_the_news(phone.owner, removed: [4], added: [6])
-    kill()
-    start([])
+    kill_and_start()
 
-    reply = phone.ask()
-    expect steps_in(reply) == ["6 at 0", "5 at 1", `{"r":2}`, `{"r":3}`]
-    expect phone.receive(reply) == :patch and phone.ids() == [6, 5, 3, 1]
+    expect receive_patch(edit phone, phone.ask()) == ["6 at 0", "5 at 1", `{"r":2}`, `{"r":3}`]
+    expect phone.ids() == [6, 5, 3, 1]
   })
 }
 
@@ -1445,10 +1430,9 @@ test "a removal or a new post by itself is one step" with scenarios {
   with_server(() => {
     var phone = phone_with_the_news()
     change_the_news(phone.owner, removed: [2], added: [])
-    expect sync_steps(edit phone) == `[{"r":2}]`
+    expect receive_patch(edit phone, phone.ask()) == [`{"r":2}`]
     change_the_news(phone.owner, removed: [], added: [5])
-    reply = phone.ask()
-    expect steps_in(reply) == ["5 at 0"] and phone.receive(reply) == :patch
+    expect receive_patch(edit phone, phone.ask()) == ["5 at 0"]
     expect phone.sync() == :nothing
   })
 }

@@ -3,7 +3,7 @@
 import json
 import unicode
 import server/access_test { Customer }
-import server/scenarios { Reply, TestClient, anonymous, as_user }
+import server/scenarios { BodyType, Reply, TestClient, anonymous, as_user, kill, start }
 import ../main
 import ../phone { Phone }
 
@@ -17,23 +17,38 @@ pub fn with_server(scenario: fn()) {
   )
 }
 
+pub fn kill_and_start() {
+  kill()
+  start([])
+}
+
 // ---- Accounts ----
 
+fn send_password(path: Str, name: Str, password: Str, body_type: BodyType) -> Reply {
+  body = if body_type is :form {
+    "name={name.percent_encode()}&password={password.percent_encode()}".replace("%20", "+")
+  } else {
+    json.object().put("name", name).put("password", password).finish()
+  }
+
+  anonymous().post(path, body, body_type)
+}
+
+pub fn send_join(name: Str, password: Str = "a long one", body_type: BodyType = :json) -> Reply {
+  send_password("/join", name, password, body_type)
+}
+
+pub fn send_login(name: Str, password: Str, body_type: BodyType = :json) -> Reply {
+  send_password("/login", name, password, body_type)
+}
+
+// These two return a client who is signed in.
 pub fn sign_up(name: Str) -> TestClient {
-  as_user(name).with_login(anonymous().post("/join", "name={name}&password={name}+password", :form))
+  as_user(name).with_login(send_join(name, "{name} password", :form))
 }
 
 pub fn log_in(name: Str) -> TestClient {
-  as_user(name)
-    .with_login(anonymous().post("/login", "name={name}&password={name}+password", :form))
-}
-
-pub fn join_as(name: Str) -> Reply {
-  anonymous().post("/join", json.object().put("name", name).put("password", "a long one").finish())
-}
-
-pub fn try_login(name: Str, password: Str) -> Reply {
-  anonymous().post("/login", json.object().put("name", name).put("password", password).finish())
+  as_user(name).with_login(send_login(name, "{name} password", :form))
 }
 
 pub fn is_signed_in(member: TestClient) -> Bool {
@@ -110,15 +125,10 @@ pub fn texts_on(phone: Phone) -> List<(Text, Int)> {
   phone.posts.map(shown => (shown.text, shown.left_out))
 }
 
-// Syncs, and returns the JSON of the patch's steps.
-pub fn sync_steps(edit phone: Phone) -> Text {
-  reply = phone.ask()
+// Gives the phone a reply that has to be a patch. Returns its steps, with "5 at 0" for an insert of
+// post 5, and the JSON of any other.
+pub fn receive_patch(edit phone: Phone, reply: Reply) -> List<Text> {
   expect phone.receive(reply) == :patch
-  reply.json_at("patch.2")
-}
-
-// A patch's steps, with "5 at 0" for an insert of post 5, and the JSON of any other.
-pub fn steps_in(reply: Reply) -> List<Text> {
   json.parse(reply.body).at("patch").item(2).items().map(step => {
     at = step.at("i").item(0).opt_int() else return copy step.json()
     "{step.at("i").item(1).at("i").int()} at {at}"
