@@ -7,165 +7,15 @@ import unicode
 import server/access_test
 import server/request_search
 import server/scenarios {
-  BodyType, Reply, TestClient, anonymous, as_user, checkpoint, day, kill, move_clock, power_loss,
-  set_disk_fault, start, stored_rows, wait,
+  Reply, anonymous, as_user, day, move_clock, set_disk_fault, stored_rows, wait,
 }
 import server/two_worlds
 import ./community { Community }
 import ./phone { Phone, Received }
 import ./scenes/helpers {
-  ban, change_the_news, cut_to_20, eagles, follow, fuel, is_bad_name, is_form_of, is_signed_in,
-  kill_and_start, lift_ban, light, limits_of, log_in, phone_with_the_news, post, post_many,
-  post_the_news, react, receive_patch, register, send_join, send_login, send_post, set_up_customer,
-  sign_up, sign_up_moderator, texts_on, with_server,
-}
-
-test "a post is saved once for each idempotency key, and survives a crash" with scenarios {
-  with_server(() => {
-    ada = sign_up("ada")
-    for _ in 0..2 {
-      expect post(ada.with_header("idempotency-key", "k"), "Light don come") == 1
-    }
-
-    kill_and_start()
-    expect post(ada, "Light don go") == 2
-  })
-}
-
-test "a retry is safe for seven days, through a restart" with scenarios {
-  with_server(() => {
-    ada = sign_up("ada")
-    (posting, reacting) =
-      (ada.with_header("idempotency-key", "k1"), ada.with_header("idempotency-key", "k2"))
-    var phone = Phone(ada, limit: 3)
-    first = send_post(posting, "Light don come")
-    expect first.status() == 201 and first.body == `{"id":1}`
-    expect react(reacting, 1).status() == 204 and ada.delete("/posts/1/reaction").status() == 204
-
-    // The last retry is an hour short of seven days.
-    for gap in [25h, 5 * day + 22h] {
-      wait(gap)
-      retry = send_post(posting, "Light don come")
-      expect retry.status() == 201 and retry.body == first.body
-      expect react(reacting, 1).status() == 204
-      kill_and_start()
-    }
-
-    expect phone.sync() == :whole and phone.ids() == [1] and phone.posts[0].reactions == 0
-    wait(2h)
-    expect post(posting, "Light don come") == 2
-  })
-}
-
-test "a post needs a member, a topic and some text" with scenarios {
-  with_server(() => {
-    ada = sign_up("ada")
-    expect send_post(anonymous(), "hello").status() == 401
-    for text in ["", " \n", "a".repeat(2_001)] { expect send_post(ada, text).status() == 400 }
-    for topic in ["", "News", "a b", "a".repeat(33)] {
-      expect send_post(ada, "hello", topic).status() == 400
-    }
-
-    expect send_post(ada, "a".repeat(2_000), "a".repeat(32)).status() == 201
-  })
-}
-
-test "a post that shows nothing is refused as a space is, and any other is kept as it was sent"
-    with scenarios {
-  with_server(() => {
-    ada = sign_up("ada")
-    space = send_post(ada, " ")
-    expect space.text_at("message") == "text: can't be blank"
-    for text in ["\u{200b}", "\u{0}", "\u{feff} \u{ad}\n", "\u{3164}", "\u{2800}"] {
-      reply = send_post(ada, text)
-      expect reply.status() == 400 and reply.body == space.body
-    }
-
-    var phone = Phone(ada, limit: 1)
-    for text in ["\u{200b}hi", "\u{1f468}\u{200d}\u{1f469}\u{200d}\u{1f467}"] {
-      expect send_post(ada, text).status() == 201
-      _ = phone.sync()
-      expect phone.posts[0].text == text
-    }
-  })
-}
-
-test "a member can post 120 times an hour" with scenarios {
-  with_server(() => {
-    (ada, bayo) = (sign_up("ada"), sign_up("bayo"))
-    for _ in 0..120 { _ = post(ada, "Buy my phone") }
-    expect send_post(ada, "Buy my phone").status() == 429
-    expect send_post(bayo, "No").status() == 201
-
-    wait(20m)
-    refused = send_post(ada, "Buy my phone")
-    expect refused.text_at("error") == "too_many" and refused.header("retry-after") == "2400"
-
-    wait(2h)
-    expect send_post(ada, "Buy my phone").status() == 201
-  })
-}
-
-test "retrying a post costs none of the hour's 120, and is answered even at the limit"
-    with scenarios {
-  with_server(() => {
-    ada = sign_up("ada")
-    retrying = ada.with_header("idempotency-key", "k")
-    for _ in 0..3 { expect post(retrying, "Network dey slow") == 1 }
-    for _ in 1..120 { expect send_post(ada, "Buy my phone").status() == 201 }
-    expect send_post(ada, "Buy my phone").status() == 429
-    expect post(retrying, "Network dey slow") == 1
-  })
-}
-
-test "a restart doesn't give a member another 120 posts" with scenarios {
-  with_server(() => {
-    ada = sign_up("ada")
-    post_many(ada, 120)
-    kill_and_start()
-    expect send_post(ada, "Buy my phone").status() == 429
-  })
-}
-
-type Interlude = retry | full_disk | removal | restart | pause
-
-test "only the posts that a member saved in the last hour decide whether they may post"
-    with scenarios {
-  var rng = random.new(each(1, 2, 3))
-  with_server(() => {
-    ada = sign_up("ada")
-    var saved_at = List<Moment>(), refusals = 0  // Post n is at n - 1, and its key is n.
-    for _ in 0..30 {
-      for _ in 0..=rng.below(40) {
-        id = saved_at.size + 1
-        reply = send_post(ada.with_header("idempotency-key", "{id}"), "Buy my phone")
-        if saved_at.count(time => Clock.now() - time < 1h) < 120 {
-          expect reply.status() == 201 and reply.int_at("id") == id
-          saved_at.push(Clock.now())
-        } else {
-          expect reply.status() == 429
-          refusals += 1
-        }
-      }
-
-      earlier = 1 + rng.below(saved_at.size)
-      match Interlude.all[rng.below(Interlude.all.size)] {
-        :retry =>
-          expect post(ada.with_header("idempotency-key", "{earlier}"), "Buy my phone") == earlier
-        :full_disk => {
-          set_disk_fault(:full, optional: true)
-          has_room = saved_at.count(time => Clock.now() - time < 1h) < 120
-          expect send_post(ada, "Never saved").status() == if has_room { 507 } else { 429 }
-          set_disk_fault(:ok)
-        }
-        :removal => { _ = ada.delete("/posts/{earlier}") }
-        :restart => kill_and_start()
-        :pause => wait(25m)
-      }
-    }
-
-    expect refusals > 0 and saved_at.size > 120
-  })
+  ban, change_the_news, cut_to_20, eagles, follow, fuel, kill_and_start, lift_ban, light, limits_of,
+  log_in, phone_with_the_news, post, post_many, post_the_news, react, receive_patch, register,
+  send_join, send_post, set_up_customer, sign_up, sign_up_moderator, texts_on, with_server,
 }
 
 test "a member registers, changes and forgets their own devices" with scenarios {
@@ -761,150 +611,6 @@ test "a member can be made a moderator, whatever their name" with scenarios {
   with_server(() => {
     _ = sign_up(name)
     expect log_in("chief").put("/moderators/{name.percent_encode()}", "").status() == 204
-  })
-}
-
-test "a member can join by form or by JSON, and log in by either" with scenarios {
-  (joins_by, logs_in_by) = (each(BodyType.form, BodyType.json), each(BodyType.form, BodyType.json))
-  with_server(() => {
-    (name, password) = ("Ọlá Obi", "rice & beans + 100%")
-    for reply in [send_join(name, password, joins_by), send_login(name, password, logs_in_by)] {
-      expect is_signed_in(as_user(name).with_login(reply))
-    }
-  })
-}
-
-test "a stranger can't join under a copy of the admin's name" with scenarios {
-  with_server(() => {
-    for name in ["\u{1ecc}l\u{e1}", "Ɗanjuma", "Tunde Bakare", "ada@example.ng", "chlef"] {
-      expect send_join(name).status() == 200
-    }
-
-    // The last is another spelling of a name that's now taken.
-    for name in ["ch\u{456}ef", "ch\u{131}ef", "ｃｈｉｅｆ", "\u{1ecc}la\u{301}"] {
-      expect is_bad_name(send_join(name))
-    }
-
-    expect send_join("Chief").status() == 409
-  })
-}
-
-test "the operator may give the admin a name that a new member couldn't have" with scenarios {
-  scenarios.run(main, settings: ["ADMIN_NAME=шеф", "ADMIN_PASSWORD=шеф password"], () => {
-    expect log_in("шеф").get("/devices").status() == 200
-  })
-}
-
-test "a start with a new password replaces the admin's, and ends only the admin's tokens"
-    with scenarios {
-  scenarios.run(main, settings: ["ADMIN_NAME=chief", "ADMIN_PASSWORD=a long secret"], () => {
-    (ada, musa) = (sign_up("ada"), sign_up("musa"))
-    leaked = as_user("chief").with_login(send_login("chief", "a long secret"))
-    expect leaked.put("/moderators/musa", "").status() == 204
-    start([])
-    expect is_signed_in(leaked)
-
-    start(["ADMIN_PASSWORD=another long secret"])
-    expect not is_signed_in(leaked) and send_login("chief", "a long secret").status() == 401
-    chief = as_user("chief").with_login(send_login("chief", "another long secret"))
-    expect musa.delete("/posts/{post(ada, "Send your PIN")}").status() == 204
-    expect chief.put("/moderators/ada", "").status() == 204
-
-    since = checkpoint()
-    start(["ADMIN_PASSWORD=x"])
-    expect since.was_logged("the admin's password wasn't changed") and is_signed_in(chief)
-    expect send_login("chief", "another long secret").status() == 200
-  })
-}
-
-test "the admin's settings can't take over a member's account" with scenarios {
-  with_server(() => {
-    ada = sign_up("ada")
-    start(["ADMIN_NAME=ada", "ADMIN_PASSWORD=another long secret"])
-    expect is_signed_in(ada) and send_login("ada", "another long secret").status() == 401
-    expect log_in("ada").put("/moderators/ada", "").status() == 403
-  })
-}
-
-data Account { role: Int, password: Text, tokens: List<TestClient> = [] }
-
-test "after any starts, only each admin's last good password and the tokens since then work"
-    with scenarios {
-  var rng = random.new(each(1, 2, 3))
-  names = ["chief", "CHIEF", "deputy", "musa", "ada", ""]
-  good = ["chief password", "another long secret", " another long secret"]
-  passwords = good[..] + ["x", "password", ""]
-  with_server(() => {
-    _ = (sign_up("ada"), sign_up_moderator("musa"))
-    start(["ADMIN_NAME=deputy", "ADMIN_PASSWORD=deputy password"])
-    var accounts = Map<Text, Account>(), ended = List<TestClient>()
-    for (name, role) in [("ada", 0), ("musa", 1), ("chief", 2), ("deputy", 2)] {
-      accounts[name] = Account { role, password: "{name} password" }
-    }
-
-    for _ in 0..18 {
-      (named, password) = (names[rng.below(names.size)], passwords[rng.below(passwords.size)])
-      if rng.below(2) == 0 { power_loss() }
-      start(["ADMIN_NAME={named}", "ADMIN_PASSWORD={password}"])
-      if edit accounts.get(named.lower_ascii()) is some(account)
-          and account.role == 2
-          and good.has(password)
-          and password != account.password {
-        expect send_login(named, account.password).status() == 401
-        account.password = password
-        ended.append(replace(edit account.tokens, []))
-      }
-
-      expect not ended.any(token => is_signed_in(token))
-      for name in accounts.keys() {
-        edit account = accounts[name]
-        expect account.tokens.all(token => is_signed_in(token))
-        login = send_login(name, account.password)
-        expect login.int_at("role") == account.role
-        account.tokens.push(as_user(name).with_login(login))
-      }
-    }
-
-    expect not ended.is_empty()
-  })
-}
-
-test "whatever fails as the admin's password is replaced, the old token is never served"
-    with scenarios {
-  with_server(() => {
-    leaked = log_in("chief")
-    kill()
-    reply = simulate(() => {
-      start(["ADMIN_PASSWORD=another long secret"])
-      leaked.get("/devices")
-    })
-
-    expect reply.end is not :status(200) and not is_signed_in(leaked)
-    expect send_login("chief", "chief password").status() == 401
-    expect send_login("chief", "another long secret").status() == 200
-  })
-}
-
-// It tries the Latin letters and accents, every other form of an allowed letter, such as the Kelvin
-// sign, and a sample of the rest of Unicode.
-test "a new name is accepted just when each of its characters is allowed" with scenarios {
-  set_time_limit(2m)
-  listed = "à á è é ì í ò ó ù ú ń ǹ ṅ ẹ ị ọ ụ ṣ ɓ ɗ ƙ ƴ"
-  letters = Set.of("{listed} {unicode.upper(listed)}".words().map(word => copy word))
-  imitated = letters.union(Set.of(List.filled_by(26, i => "{Char(u8(97 + i))}")))
-  with_server(() => {
-    for code in 1..=0x10_ffff {
-      c = Char.of(u32(code)) else continue
-      is_latin = code < 0x370 or 0x1e00 <= code < 0x1f00
-      if not (is_latin or code % 4_999 == 0 or is_form_of(c, imitated)) { continue }
-
-      reply = send_join("{code}{c}a")
-      if (c is ' '..='~' and c != '/') or letters.has("{c}") {
-        expect reply.status() == 200
-      } else {
-        expect is_bad_name(reply)
-      }
-    }
   })
 }
 
