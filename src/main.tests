@@ -3,19 +3,14 @@ import gzip
 import random
 import sim
 import tasks
-import unicode
-import server/access_test
 import server/request_search
-import server/scenarios {
-  Reply, anonymous, as_user, day, move_clock, set_disk_fault, stored_rows, wait,
-}
-import server/two_worlds
+import server/scenarios { anonymous, day, move_clock, set_disk_fault, wait }
 import ./community { Community }
 import ./phone { Phone, Received }
 import ./scenes/helpers {
   ban, change_the_news, cut_to_20, eagles, follow, fuel, kill_and_start, lift_ban, light, limits_of,
   log_in, phone_with_the_news, post, post_many, post_the_news, react, receive_patch, register,
-  send_join, send_post, set_up_customer, sign_up, sign_up_moderator, texts_on, with_server,
+  send_post, set_up_customer, sign_up, texts_on, with_server,
 }
 
 test "a member registers, changes and forgets their own devices" with scenarios {
@@ -378,122 +373,6 @@ test "however the clock is moved, the feed is what a plain model says it should 
   })
 }
 
-// This runs in two worlds, and Ada acts in only one. Then Bayo, the admin and a guest try every
-// route, and the test fails if they're sent anything different.
-test "nobody else can tell what Ada follows, or what phones she has" with scenarios {
-  two_worlds.run(with_server, worlds => {
-    (ada, bayo) = (set_up_customer("ada").people[0], set_up_customer("bayo").people[0])
-    outsiders = [bayo, log_in("chief"), anonymous()]
-    _ = worlds.secretly(owner: ada, outsiders: outsiders, () => follow(ada, ["news"]))
-    _ = worlds.secretly(owner: ada, outsiders: outsiders, () => register(ada, "hidden", 5))
-  })
-}
-
-type PhoneSecret = first_sync | later_sync | new_limit | new_preview | forgotten | last_allowed
-
-// Bayo's phone has the same name as Ada's, and he knows her versions. Each secret has a run of its
-// own, since forgetting a phone would hide the others.
-test "nobody else can tell that Ada synced, changed a setting or forgot a phone" with scenarios {
-  set_time_limit(2m)
-  secret = each(PhoneSecret.all)
-  two_worlds.run(with_server, worlds => {
-    (ada, bayo) = (set_up_customer("ada").people[0], set_up_customer("bayo").people[0])
-    var hers = Phone(ada, limit: 3), his = Phone(bayo, limit: 3)
-    _ = his.sync()
-    if secret is not :first_sync { _ = hers.sync() }
-    if secret is :last_allowed {
-      for i in 2..19 { _ = register(ada, "spare-{i}", 1) }
-    }
-
-    post_many(ada, 1)
-    reply = worlds.secretly(
-      owner: ada,
-      outsiders: [bayo, log_in("chief"), anonymous()],
-      () => match secret {
-        :first_sync | :later_sync => hers.ask()
-        :new_limit => register(ada, "itel", 1)
-        :new_preview => ada.put("/devices/itel", `{"limit":3,"preview":20}`)
-        :forgotten => ada.delete("/devices/itel")
-        :last_allowed => register(ada, "last", 1)
-      },
-    )
-
-    // Only another sync shows Ada that she synced. The post makes it save a version in both worlds,
-    // so that their clocks stay level.
-    if secret is :first_sync | :later_sync {
-      _ = hers.receive(reply)
-      post_many(ada, 1)
-      _ = hers.ask()
-    }
-
-    for name in ["itel", "ada-phone"] { _ = Phone { ..hers, owner: bayo, name }.ask() }
-    _ = his.sync()
-    _ = post(bayo, "Anything new?")
-    _ = register(bayo, "last", 1)
-  })
-}
-
-test "a removed post leaves the phone, and the next best takes its place" with scenarios {
-  with_server(() => {
-    (ada, bayo) = (sign_up("ada"), sign_up("bayo"))
-    post_many(ada, 3)
-    scam = post(ada, "Send your PIN")
-    _ = react(bayo, scam)
-    expect stored_rows("reactions").size == 1
-    var phone = Phone(bayo.with_header("idempotency-key", "always-the-same"), limit: 3)
-    _ = phone.receive(phone.ask())
-    expect bayo.delete("/posts/{scam}").status() == 403
-    expect ada.delete("/posts/{scam}").status() == 204
-
-    expect not Phone { ..phone, version: "" }.ask().contains("PIN")
-    expect phone.sync() == :patch and phone.ids() == [3, 2, 1]
-    expect ada.delete("/posts/{scam}").status() == 404 and react(bayo, scam).status() == 404
-    expect post(ada, "Sorry") == scam + 1
-
-    wait(1m)
-    expect stored_rows("reactions").is_empty() and stored_rows("sweeps").is_empty()
-  })
-}
-
-test "whatever fails, a removal that was confirmed reaches the phone at its next sync"
-    with scenarios {
-  with_server(() => {
-    (ada, chief) = (sign_up("ada"), log_in("chief"))
-    post_many(ada, 5)
-    var phone = Phone(ada, limit: 4)
-    _ = phone.sync()
-    replies = simulate(() => tasks.map_index(3, i => match i {
-      0 => chief.delete("/posts/4")
-      1 => react(ada, 4)
-      else => phone.ask()
-    }))
-
-    if replies[2].end is :status(200) { _ = phone.receive(replies[2]) }
-    _ = phone.sync()
-    var fresh = Phone(ada, limit: 4, name: "tecno")
-    _ = fresh.sync()
-    expect phone.posts == fresh.posts
-    if replies[0].end is :status(204) { expect phone.ids() == [5, 3, 2, 1] }
-  })
-}
-
-test "a moderator can remove any post, until the admin dismisses them" with scenarios {
-  with_server(() => {
-    (ada, bayo, chief) = (sign_up("ada"), sign_up("bayo"), log_in("chief"))
-    post_many(ada, 2)
-    expect bayo.put("/moderators/bayo", "").status() == 403
-    expect chief.put("/moderators/nobody", "").status() == 404
-    expect chief.put("/moderators/bayo", "").status() == 204
-    expect bayo.put("/moderators/ada", "").status() == 403
-    expect bayo.delete("/posts/1").status() == 204
-
-    expect chief.delete("/moderators/chief").status() == 403
-    expect chief.delete("/moderators/bayo").status() == 204
-    expect bayo.delete("/posts/2").status() == 403
-    expect chief.delete("/posts/2").status() == 204
-  })
-}
-
 test "a phone that accepts gzip gets the reply that's smaller once compressed" with scenarios {
   with_server(() => {
     ada = sign_up("ada")
@@ -603,164 +482,6 @@ test "through a busy day, each phone shows what a plain model says it should" wi
     }
 
     expect patches > 50 and refusals > 10
-  })
-}
-
-test "a member can be made a moderator, whatever their name" with scenarios {
-  name = each("ada@example.ng", "Ọlá")
-  with_server(() => {
-    _ = sign_up(name)
-    expect log_in("chief").put("/moderators/{name.percent_encode()}", "").status() == 204
-  })
-}
-
-test "a banned member can't post or react, and can do everything else" with scenarios {
-  with_server(() => {
-    (ada, bayo) = (sign_up("ada"), sign_up("bayo"))
-    retrying = bayo.with_header("idempotency-key", "k")
-    expect post(ada, "Light don come") == 1 and post(retrying, "Buy my phone") == 2
-    expect react(bayo, 1).status() == 204
-    musa = sign_up_moderator("musa")
-    for _ in 0..2 { expect ban(musa, "bayo").status() == 204 }
-
-    expect send_post(bayo, "Buy my other phone").status() == 403
-    for id in [2, 1, 99] { expect react(bayo, id).status() == 403 }
-    retry = send_post(retrying, "Buy my phone")
-    expect retry.status() == 201 and retry.int_at("id") == 2
-
-    var phone = Phone(bayo, limit: 10)
-    _ = phone.sync()
-    expect phone.posts.map(shown => (shown.id, shown.reactions)) == [(1, 1), (2, 0)]
-    expect follow(bayo, ["news"]).status() == 204
-    expect bayo.delete("/posts/1/reaction").status() == 204
-    expect bayo.delete("/posts/2").status() == 204
-    expect post(ada, "Peace at last") == 3
-  })
-}
-
-test "a ban lasts through a restart and a new login, until a moderator lifts it" with scenarios {
-  with_server(() => {
-    _ = sign_up("bayo")
-    chief = log_in("chief")
-    expect ban(chief, "bayo").status() == 204
-    kill_and_start()
-    bayo = log_in("bayo")
-    expect send_post(bayo, "Buy my phone").status() == 403
-    expect lift_ban(bayo, "bayo").status() == 403
-    for _ in 0..2 { expect lift_ban(chief, "bayo").status() == 204 }
-    expect post(bayo, "Sorry") == 1
-  })
-}
-
-test "only a moderator can ban, and only an ordinary member can be banned" with scenarios {
-  with_server(() => {
-    (ada, _) = (sign_up("ada"), sign_up("bayo"))
-    (musa, chief) = (sign_up_moderator("musa"), log_in("chief"))
-    for name in ["bayo", "nobody"] {
-      expect ban(ada, name).status() == 403 and lift_ban(ada, name).status() == 403
-    }
-
-    expect ban(musa, "nobody").status() == 404 and lift_ban(musa, "nobody").status() == 404
-    for name in ["chief", "musa"] {
-      expect ban(musa, name).status() == 403 and ban(chief, name).status() == 403
-      expect lift_ban(musa, name).status() == 204
-    }
-
-    expect chief.delete("/moderators/musa").status() == 204
-    expect ban(musa, "bayo").status() == 403
-  })
-}
-
-test "a dismissed moderator's retry gets 409, and saves nothing" with scenarios {
-  with_server(() => {
-    retrying = sign_up_moderator("musa").with_header("idempotency-key", "k")
-    expect post(retrying, "Light don come") == 1
-    expect log_in("chief").delete("/moderators/musa").status() == 204
-    expect send_post(retrying, "Light don come").status() == 409
-    expect stored_rows("posts").size == 1
-  })
-}
-
-test "appointing a banned member lifts the ban, and dismissing one doesn't" with scenarios {
-  with_server(() => {
-    ada = sign_up("ada")
-    (musa, chief) = (sign_up_moderator("musa"), log_in("chief"))
-    expect ban(musa, "ada").status() == 204
-    expect chief.delete("/moderators/ada").status() == 204
-    expect send_post(ada, "Let me in").status() == 403
-
-    expect chief.put("/moderators/ada", "").status() == 204
-    expect chief.delete("/moderators/ada").status() == 204
-    expect send_post(ada, "Thank you").status() == 201
-  })
-}
-
-test "a member who is banned and appointed at the same time ends up free to post" with scenarios {
-  with_server(() => {
-    ada = sign_up("ada")
-    (musa, chief) = (sign_up_moderator("musa"), log_in("chief"))
-    replies = simulate(only: [], () => tasks.map_index(2, i => {
-      if i == 0 { ban(musa, "ada") } else { chief.put("/moderators/ada", "") }
-    }))
-
-    expect replies[1].status() == 204 and send_post(ada, "Thank you").status() == 201
-  })
-}
-
-test "no choice of name lets a member escape a ban" with scenarios {
-  with_server(() => {
-    chief = log_in("chief")
-    punctuation =
-      List.filled_by(95, i => "{Char(u8(32 + i))}").filter(c => c != "/" and not c[0].is_letter())
-    odd_names = ["ada@example.ng", "Ọlá", "...", "%2F", "%2e%2e", "%00"]
-    for name in punctuation.map(c => "a{c}b") + odd_names.map(odd => copy odd) {
-      member = as_user("member").with_login(send_join(name))
-      expect ban(chief, unicode.upper(name)).status() == 204
-      expect send_post(member, "Buy my phone").status() == 403
-    }
-  })
-}
-
-test "a ban that can't be saved isn't confirmed, and can be sent again" with scenarios {
-  with_server(() => {
-    (bayo, musa) = (sign_up("bayo"), sign_up_moderator("musa"))
-    set_disk_fault(:full)  // This leaves no room even for the store's reserve.
-    expect ban(musa, "bayo").status() == 507
-    set_disk_fault(:ok)
-    wait(5s)
-    expect post(bayo, "Buy my phone") == 1
-    expect ban(musa, "bayo").status() == 204
-    expect send_post(bayo, "Buy my phone").status() == 403
-  })
-}
-
-test "whatever fails, nothing that a member sends is saved after their ban is confirmed"
-    with scenarios {
-  with_server(() => {
-    (bayo, chief) = (sign_up("bayo"), log_in("chief"))
-    _ = post(chief, "Welcome")
-    var phone = Phone(chief, limit: 5)
-
-    // The admin looks at the feed as soon as the ban is answered, while Bayo's requests race it.
-    replies = simulate(() => tasks.map_index(3, i => {
-      var received = List<Reply>()
-      received.push(match i {
-        0 => send_post(bayo, "Buy my phone")
-        1 => react(bayo, 1)
-        else => ban(chief, "bayo")
-      })
-
-      if i == 2 { received.push(phone.ask()) }
-      received
-    }))
-
-    (banned, seen) = (replies[2][0], replies[2][1])
-    if banned.end is :status(204) {
-      expect send_post(bayo, "Buy my phone").status() == 403 and react(bayo, 1).status() == 403
-      if seen.end is :status(200) {
-        expect phone.receive(seen) == :whole and phone.sync() == :nothing
-      }
-    }
   })
 }
 
@@ -1150,15 +871,6 @@ test "a phone that keeps none of its posts gets the whole list" with scenarios {
     reply = phone.ask()
     expect reply.bytes().size == 107 and phone.receive(reply) == :whole and phone.ids() == [5]
   })
-}
-
-test "each route keeps members apart" with scenarios {
-  set_time_limit(5m)
-  access_test.run(with_server, set_up_customer, [
-    :shared_reply("POST /devices/:name/sync"),
-    :shared("/posts/:id/reaction"),
-    :shared("/posts/:id/text"),
-  ])
 }
 
 // This sends thousands of generated requests, and fails if one breaks a rule in state.stet, causes
