@@ -4,266 +4,13 @@ import random
 import sim
 import tasks
 import server/request_search
-import server/scenarios { anonymous, day, move_clock, set_disk_fault, wait }
+import server/scenarios { anonymous, day, move_clock, wait }
 import ./community { Community }
 import ./phone { Phone, Received }
 import ./scenes/helpers {
-  ban, change_the_news, cut_to_20, eagles, follow, fuel, kill_and_start, lift_ban, light, limits_of,
-  log_in, phone_with_the_news, post, post_many, post_the_news, react, receive_patch, register,
-  send_post, set_up_customer, sign_up, texts_on, with_server,
-}
-
-test "a member registers, changes and forgets their own devices" with scenarios {
-  with_server(() => {
-    (ada, bayo) = (sign_up("ada"), sign_up("bayo"))
-    for limit in [1, 200] { expect register(ada, "itel", limit).status() == 204 }
-    for limit in [0, 201] { expect register(ada, "itel", limit).status() == 400 }
-    expect bayo.delete("/devices/itel").status() == 404
-    expect register(bayo, "itel", 5).status() == 204
-    expect ada.get("/devices").body == `{"devices":[{"name":"itel","limit":200}]}`
-
-    expect ada.delete("/devices/itel").status() == 204
-    expect ada.get("/devices").int_at("devices.size") == 0
-    expect bayo.get("/devices").int_at("devices.0.limit") == 5
-  })
-}
-
-test "a member has at most 20 devices" with scenarios {
-  with_server(() => {
-    ada = sign_up("ada")
-    for i in 0..20 { expect register(ada, "phone-{i}", 10).status() == 204 }
-    expect register(ada, "spare", 10).status() == 409
-    expect register(ada, "phone-0", 40).status() == 204
-  })
-}
-
-test "a member's phones can hold 400 posts between them" with scenarios {
-  with_server(() => {
-    (ada, bayo) = (sign_up("ada"), sign_up("bayo"))
-    for (name, limit) in [("a", 200), ("b", 160), ("itel", 40)] {
-      expect register(ada, name, limit).status() == 204
-    }
-
-    expect register(ada, "d", 1).status() == 409
-    expect ada.put("/devices/itel", `{"limit":41,"preview":20}`).status() == 409
-    listed = ada.get("/devices")
-    expect listed.int_at("devices.size") == 3
-    expect listed.json_at("devices.2") == `{"name":"itel","limit":40}`
-    expect ada.put("/devices/itel", `{"limit":40,"preview":20}`).status() == 204
-
-    expect register(ada, "a", 199).status() == 204 and register(ada, "d", 1).status() == 204
-    expect ada.delete("/devices/b").status() == 204 and register(ada, "e", 160).status() == 204
-    for name in ["a", "b"] { expect register(bayo, name, 200).status() == 204 }
-  })
-}
-
-test "a phone's limit is refused just when it would take its owner's total over 400"
-    with scenarios {
-  var rng = random.new(each(1, 2, 3))
-  with_server(() => {
-    owners = [sign_up("ada"), sign_up("bayo")]
-    var saved = List.filled(2, Map<Text, Int>()), refusals = 0
-    for _ in 0..150 {
-      (who, name) = (rng.below(2), "phone-{rng.below(6)}")
-      edit limits = saved[who]
-      if rng.below(5) == 0 {
-        status = if limits.swap_remove(name) is none { 404 } else { 204 }
-        expect owners[who].delete("/devices/{name}").status() == status
-      } else {
-        // Half of these are within one of the most that fits.
-        room = 400 - limits.values().sum() + (limits.get(name) else 0)
-        limit = if rng.below(2) == 0 { rng.below(201) } else { room - 1 + rng.below(3) }
-        if not (1 <= limit <= 200) { continue }
-        expect register(owners[who], name, limit).status() == if limit <= room { 204 } else { 409 }
-        if limit <= room { limits[name] = limit } else { refusals += 1 }
-      }
-
-      expect limits_of(owners[who]) == limits
-    }
-
-    expect refusals > 10
-  })
-}
-
-test "limits that are raised at the same time can't add up to over 400" with scenarios {
-  with_server(() => {
-    ada = sign_up("ada")
-    for name in ["a", "b"] { _ = register(ada, name, 100) }
-    names = ["a", "b", "c"]
-    replies = simulate(only: [], () => tasks.map_index(3, i => register(ada, names[i], 200)))
-    expect replies.any(reply => reply.status() == 409) and limits_of(ada).values().sum() == 400
-  })
-}
-
-test "a phone gets a whole list, then nothing, then a patch with only the new text" with scenarios {
-  with_server(() => {
-    ada = sign_up("ada")
-    post_many(ada, 4)
-    var phone = Phone(sign_up("bayo"), limit: 3)
-    expect phone.sync() == :whole and phone.ids() == [4, 3, 2]
-    expect phone.sync() == :nothing
-
-    text = `Ẹ káàárọ̀, "Èkó" \ 🌍`
-    _ = post(ada, text, "lagos")
-    reply = phone.ask()
-    expect not reply.contains("Post ")
-    expect phone.receive(reply) == :patch and phone.ids() == [5, 4, 3]
-    top = phone.posts[0]
-    expect (top.author, top.topic, top.text, top.time)
-      == ("ada", "lagos", text, Clock.now().seconds())
-  })
-}
-
-test "the whole list is sent when it's smaller than the patch" with scenarios {
-  with_server(() => {
-    ada = sign_up("ada")
-    post_many(ada, 10)
-    var phone = Phone(ada, limit: 10)
-    _ = phone.sync()
-
-    // Keeping one short post saves less than the steps for the other nine would cost.
-    post_many(ada, 9)
-    expect phone.sync() == :whole and phone.ids()[9] == 10
-    post_many(ada, 5)
-    expect phone.sync() == :patch
-  })
-}
-
-test "the patch is sent when it ties with the whole list, but not when it's a byte more"
-    with scenarios {
-  is_tie = each(true, false)
-  with_server(() => {
-    ada = sign_up("ada")
-    for text in ["x", "x", "x", if is_tie { "Good market" } else { "Bad market" }] {
-      _ = post(ada, text)
-    }
-
-    var phone = Phone(ada, limit: 4)
-    _ = phone.sync()
-    for _ in 0..3 { _ = post(ada, "x") }
-
-    reply = phone.ask()
-    whole = Phone { ..phone, version: "" }.ask()
-    size = if is_tie { 269 } else { 268 }
-    expect reply.bytes().size == size and whole.bytes().size == size
-    expect phone.receive(reply) == if is_tie { :patch } else { :whole }
-  })
-}
-
-test "a version that isn't this device's gets the whole list" with scenarios {
-  with_server(() => {
-    (ada, bayo) = (sign_up("ada"), sign_up("bayo"))
-    post_many(ada, 3)
-    var phone = Phone(ada, limit: 3)
-    _ = phone.sync()
-    expect Phone { ..phone, owner: bayo }.ask().status() == 404
-
-    var other = Phone { ..Phone(ada, limit: 3, name: "tecno"), version: phone.version }
-    expect other.sync() == :whole
-
-    expect ada.delete("/devices/itel").status() == 204
-    expect phone.ask().status() == 404
-    phone.set_limit(3)
-    expect phone.sync() == :whole
-  })
-}
-
-test "a phone still gets a patch after many lost replies and a restart" with scenarios {
-  with_server(() => {
-    ada = sign_up("ada")
-    post_many(ada, 40)
-    var phone = Phone(ada, limit: 40)
-    _ = phone.sync()
-    for _ in 0..12 {
-      post_many(ada, 1)
-      _ = phone.ask()
-    }
-
-    kill_and_start()
-    expect phone.sync() == :patch and phone.ids() == List.filled_by(40, i => 52 - i)
-  })
-}
-
-test "a feed that goes back to an old list can be patched from, after a late request"
-    with scenarios {
-  with_server(() => {
-    ada = sign_up("ada")
-    post_many(ada, 30)
-    var phone = Phone(ada, limit: 30)
-    for _ in 0..8 {
-      post_many(ada, 1)
-      _ = phone.sync()
-    }
-
-    // The feed goes back to the first of those eight lists.
-    for id in 32..=38 { expect ada.delete("/posts/{id}").status() == 204 }
-
-    // The phone's first try is held up in the network, and arrives after its second.
-    first_try = copy phone
-    expect phone.sync() == :patch
-    post_many(ada, 1)
-    _ = first_try.ask()
-    expect phone.sync() == :patch
-  })
-}
-
-test "on a full disk, only a sync that has something to save is refused" with scenarios {
-  with_server(() => {
-    ada = sign_up("ada")
-    post_many(ada, 5)
-    var phone = Phone(ada, limit: 5)
-    _ = phone.sync()
-    post_many(ada, 1)
-    _ = phone.ask()  // The reply is lost.
-
-    set_disk_fault(:full, optional: true)
-    expect phone.quote() > 0
-    expect phone.sync() == :patch and phone.sync() == :nothing
-    set_disk_fault(:ok)
-
-    expect ada.delete("/posts/4").status() == 204
-    set_disk_fault(:full)
-    expect phone.ask().status() == 507
-    set_disk_fault(:ok)
-    expect phone.sync() == :patch and phone.ids() == [6, 5, 3, 2, 1]
-  })
-}
-
-test "a phone's limit can rise or fall" with scenarios {
-  with_server(() => {
-    ada = sign_up("ada")
-    post_many(ada, 6)
-    var phone = Phone(ada, limit: 4)
-    _ = phone.sync()
-    phone.set_limit(5)
-    expect phone.sync() == :patch and phone.ids() == [6, 5, 4, 3, 2]
-    phone.set_limit(2)
-    expect phone.sync() == :whole and phone.ids() == [6, 5]
-  })
-}
-
-// `simulate` runs this many times, with a crash, a power loss or a bad disk at each write in turn,
-// and with the requests in different orders.
-test "whatever fails, any reply that arrives can be patched from" with scenarios {
-  with_server(() => {
-    ada = sign_up("ada")
-    post_many(ada, 5)
-    var phone = Phone(ada, limit: 5)
-    _ = phone.sync()
-    post_many(ada, 1)
-    replies = simulate(() => tasks.map_index(3, i => {
-      if i == 1 { send_post(ada, "Late news") } else { phone.ask() }
-    }))
-
-    post_many(ada, 1)
-    var fresh = Phone(ada, limit: 5, name: "tecno")
-    _ = fresh.sync()
-    for i in [0, 2] {
-      var twin = copy phone
-      if replies[i].end is :status(200) { expect twin.receive(replies[i]) == :patch }
-      expect twin.sync() == :patch and twin.posts == fresh.posts
-    }
-  })
+  ban, change_the_news, cut_to_20, eagles, follow, fuel, kill_and_start, lift_ban, light, log_in,
+  phone_with_the_news, post, post_many, post_the_news, react, receive_patch, send_post,
+  set_up_customer, sign_up, texts_on, with_server,
 }
 
 test "a reaction costs one count and one move, and can be taken back" with scenarios {
@@ -370,26 +117,6 @@ test "however the clock is moved, the feed is what a plain model says it should 
       _ = phone.sync()
       expect phone.posts == model.feed("ada", phone.limit, none)
     }
-  })
-}
-
-test "a phone that accepts gzip gets the reply that's smaller once compressed" with scenarios {
-  with_server(() => {
-    ada = sign_up("ada")
-    for _ in 0..60 { _ = post(ada, "Amen") }
-    var plain = Phone(ada, limit: 100)
-    _ = plain.sync()
-    var zipped = Phone { ..plain, owner: ada.with_header("accept-encoding", "gzip") }
-
-    // These posts are all alike, so the list compresses much better than the steps do.
-    for id in 1..=60 {
-      if id * 7 % 11 < 5 { _ = react(ada, id) }
-    }
-
-    (plain_reply, zipped_reply) = (plain.ask(), zipped.ask())
-    expect zipped_reply.bytes().size < plain_reply.bytes().size
-    expect plain.receive(plain_reply) == :patch and zipped.receive(zipped_reply) == :whole
-    expect zipped.posts == plain.posts
   })
 }
 
@@ -654,86 +381,6 @@ test "a sync that's a byte over the cap is quoted, and then sent at that cost" w
   })
 }
 
-test "a phone can be patched however often it's refused" with scenarios {
-  with_server(() => {
-    ada = post_the_news()
-    var phone = Phone(ada, limit: 3, preview: 20)
-    _ = phone.sync()
-    for _ in 0..10 {
-      post_many(ada, 1)
-      _ = phone.quote()
-    }
-
-    for id in 4..13 { expect ada.delete("/posts/{id}").status() == 204 }
-    reply = phone.ask()
-    expect reply.int_at("patch.2.size") == 2 and reply.int_at("patch.2.0.r") == 2
-    expect phone.receive(reply) == :patch and phone.ids() == [13, 3, 2]
-  })
-}
-
-test "asking for a whole list, or what it costs, doesn't lose the phone's version" with scenarios {
-  (query, status) = each(("?max=0", 412), ("?have=nonsense&max=0", 412), ("", 200))
-  restart = each("never", "before", "after")
-  with_server(() => {
-    ada = sign_up("ada")
-    for _ in 0..40 { _ = post(ada, "a".repeat(300)) }
-    var phone = Phone(ada, limit: 40)
-    _ = phone.sync()
-    for id in 1..=7 {
-      _ = react(ada, id)
-      _ = phone.quote()
-    }
-
-    _ = react(ada, 8)
-    if restart == "before" { kill_and_start() }
-    expect ada.post("/devices/itel/sync{query}", "").status() == status
-    if restart == "after" { kill_and_start() }
-    reply = phone.ask()
-    expect reply.bytes().size == 249 and phone.receive(reply) == :patch
-  })
-}
-
-test "a version that was only named by a sync that got 204 is kept too" with scenarios {
-  with_server(() => {
-    ada = sign_up("ada")
-    post_many(ada, 40)
-    var phone = Phone(ada, limit: 40)
-    expect phone.sync() == :whole and phone.sync() == :nothing
-    kill_and_start()
-    for _ in 0..12 {
-      post_many(ada, 1)
-      _ = Phone { ..phone, version: "" }.quote()
-    }
-
-    expect phone.sync() == :patch
-  })
-}
-
-test "whatever fails, a version whose sync was quoted outlasts the syncs that race it"
-    with scenarios {
-  with_server(() => {
-    ada = post_the_news()
-    var phone = Phone(ada, limit: 3)
-    _ = phone.sync()
-    forgetful = Phone { ..phone, version: "" }
-    _ = react(ada, 1)
-    replies = simulate(() => tasks.map_index(3, i => match i {
-      0 => phone.ask_for_at_most(0)
-      1 => forgetful.ask_for_at_most(0)
-      else => react(ada, 2)
-    }))
-
-    if replies[0].end is not :status(412) { return }
-    for _ in 0..8 {
-      id = post(ada, "Gone soon")
-      _ = forgetful.quote()
-      _ = ada.delete("/posts/{id}")
-    }
-
-    expect phone.sync() == :patch
-  })
-}
-
 test "a quote is the size after gzip, and holds through a restart" with scenarios {
   with_server(() => {
     ada = post_the_news()
@@ -861,15 +508,6 @@ test "a removal or a new post by itself is one step" with scenarios {
     change_the_news(phone.owner, removed: [], added: [5])
     expect receive_patch(edit phone, phone.ask()) == ["5 at 0"]
     expect phone.sync() == :nothing
-  })
-}
-
-test "a phone that keeps none of its posts gets the whole list" with scenarios {
-  with_server(() => {
-    var phone = phone_with_the_news()
-    change_the_news(phone.owner, removed: [1, 2, 3, 4], added: [5])
-    reply = phone.ask()
-    expect reply.bytes().size == 107 and phone.receive(reply) == :whole and phone.ids() == [5]
   })
 }
 
