@@ -1,7 +1,11 @@
-// Joining and logging in, and which names may join.
+// Joining, logging in and out, and which names may join.
 import unicode
-import server/scenarios { BodyType, as_user }
-import ./helpers { is_bad_name, is_form_of, is_signed_in, send_join, send_login, with_server }
+import server/scenarios { BodyType, as_user, day, wait }
+import ../phone { Phone }
+import ./helpers {
+  is_bad_name, is_form_of, is_signed_in, kill_and_start, log_in, phone_with_long_posts, send_join,
+  send_login, with_server,
+}
 
 test "a member can join by form or by JSON, and log in by either" with scenarios {
   (joins_by, logs_in_by) = (each(BodyType.form, BodyType.json), each(BodyType.form, BodyType.json))
@@ -10,6 +14,29 @@ test "a member can join by form or by JSON, and log in by either" with scenarios
     for reply in [send_join(name, password, joins_by), send_login(name, password, logs_in_by)] {
       expect is_signed_in(as_user(name).with_login(reply))
     }
+  })
+}
+
+test "logging out ends that token and no other, through a restart" with scenarios {
+  with_server(() => {
+    first = phone_with_long_posts()
+    second = Phone { ..first, owner: log_in("ada") }
+    expect first.owner.post("/logout", "").status() == 204
+    expect first.ask().status() == 401 and second.ask().status() == 204
+    kill_and_start()
+    expect first.ask().status() == 401 and second.ask().status() == 204
+  })
+}
+
+test "a token lasts 30 days, and the phone's version outlasts it" with scenarios {
+  with_server(() => {
+    var phone = phone_with_long_posts()
+    wait(29 * day + 23h)
+    expect phone.ask().status() == 204
+    wait(2h)
+    expect phone.ask().status() == 401
+    phone.owner = log_in("ada")
+    expect phone.ask().status() == 204
   })
 }
 

@@ -4,8 +4,8 @@ import unicode
 import server/scenarios { Reply, as_user, set_disk_fault, wait }
 import ../phone { Phone }
 import ./helpers {
-  ban, follow, kill_and_start, lift_ban, log_in, post, react, send_join, send_post, sign_up,
-  sign_up_moderator, with_server,
+  ban, follow, kill_and_start, lift_ban, log_in, long_text, phone_with_long_posts, post, react,
+  send_join, send_post, sign_up, sign_up_moderator, with_server,
 }
 
 test "a banned member can't post or react, and can do everything else" with scenarios {
@@ -43,6 +43,20 @@ test "a ban lasts through a restart and a new login, until a moderator lifts it"
     expect lift_ban(bayo, "bayo").status() == 403
     for _ in 0..2 { expect lift_ban(chief, "bayo").status() == 204 }
     expect post(bayo, "Sorry") == 1
+  })
+}
+
+test "a ban leaves a blank post its 400, and doesn't use up a refused post's key" with scenarios {
+  with_server(() => {
+    (ada, chief) = (phone_with_long_posts().owner, log_in("chief"))
+    retrying = ada.with_header("idempotency-key", "k1")
+    expect ban(chief, "ada").status() == 204
+    expect send_post(ada, "\u{200b}").status() == 400
+    expect send_post(retrying, long_text).status() == 403
+
+    expect lift_ban(chief, "ada").status() == 204
+    retry = send_post(retrying, long_text)
+    expect retry.status() == 201 and retry.body == `{"id":4}`
   })
 }
 

@@ -2,7 +2,9 @@
 import tasks
 import server/scenarios
 import ../phone { Phone, Received }
-import ./helpers { kill_and_start, post, post_the_news, texts_on, with_server }
+import ./helpers {
+  kill_and_start, phone_with_long_posts, post, post_the_news, texts_on, with_server,
+}
 
 test "a cap is any whole number, and a phone that's current is within it" with scenarios {
   with_server(() => {
@@ -33,6 +35,16 @@ test "a sync that's a byte over the cap is quoted, and then sent at that cost" w
     expect phone.quote(cost - 1) == cost
     expect phone.pay(cost) == kind and phone.ids() == [4, 3, 2].first_items(limit)
     expect texts_on(phone)[0] == ("a".repeat(20), 1_980)
+  })
+}
+
+test "a feed with no posts left is quoted like any other" with scenarios {
+  with_server(() => {
+    var phone = phone_with_long_posts()
+    for id in 1..=3 { expect phone.owner.delete("/posts/{id}").status() == 204 }
+    expect phone.quote(27) == 28
+    expect phone.pay(28) == :whole and phone.posts.is_empty()
+    expect phone.ask_for_at_most(0).status() == 204
   })
 }
 

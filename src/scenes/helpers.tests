@@ -170,6 +170,17 @@ pub fn change_the_news(ada: TestClient, removed: [Int], added: [Int]) {
   for id in added { expect post(ada, later_news[id - 5]) == id }
 }
 
+pub const long_text = "a".repeat(300)
+
+// Returns Ada's phone of three, synced once she has written posts 1 to 3.
+pub fn phone_with_long_posts() -> Phone {
+  ada = sign_up("ada")
+  for _ in 0..3 { _ = post(ada, long_text) }
+  var phone = Phone(ada, limit: 3)
+  expect phone.sync() == :whole
+  phone
+}
+
 // The tests that try every route find them by themselves, starting from the requests sent here.
 pub fn set_up_customer(name: Str) -> Customer {
   (owner, spare) = (sign_up(name), log_in(name))

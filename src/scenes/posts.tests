@@ -2,7 +2,10 @@
 import random
 import server/scenarios { anonymous, day, set_disk_fault, wait }
 import ../phone { Phone }
-import ./helpers { kill_and_start, post, post_many, react, send_post, sign_up, with_server }
+import ./helpers {
+  kill_and_start, log_in, long_text, phone_with_long_posts, post, post_many, react, send_post,
+  sign_up, with_server,
+}
 
 test "a post needs a member, a topic and some text" with scenarios {
   with_server(() => {
@@ -71,6 +74,21 @@ test "a retry is safe for seven days, through a restart" with scenarios {
     expect phone.sync() == :whole and phone.ids() == [1] and phone.posts[0].reactions == 0
     wait(2h)
     expect post(posting, "Light don come") == 2
+  })
+}
+
+test "a retry doesn't bring back a post that was removed" with scenarios {
+  with_server(() => {
+    phone = phone_with_long_posts()
+    ada = phone.owner
+    retrying = ada.with_header("idempotency-key", "k1")
+    expect post(retrying, long_text) == 4
+    expect log_in("chief").delete("/posts/4").status() == 204
+
+    retry = send_post(retrying, long_text)
+    expect retry.status() == 201 and retry.body == `{"id":4}`
+    expect ada.get("/posts/4/text").status() == 404 and phone.ask().status() == 204
+    expect post(ada, long_text) == 5
   })
 }
 

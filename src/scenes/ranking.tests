@@ -5,7 +5,10 @@ import tasks
 import server/scenarios { day, move_clock, wait }
 import ../community { Community }
 import ../phone { Phone }
-import ./helpers { follow, kill_and_start, log_in, post, post_many, react, sign_up, with_server }
+import ./helpers {
+  follow, kill_and_start, log_in, long_text, phone_with_long_posts, post, post_many, react,
+  receive_patch, sign_up, with_server,
+}
 
 test "a reaction costs one count and one move, and can be taken back" with scenarios {
   with_server(() => {
@@ -57,6 +60,19 @@ test "following a topic lifts its posts by twelve hours, for that reader alone" 
   })
 }
 
+test "a reader who stops following a topic gets the post that it had kept out" with scenarios {
+  with_server(() => {
+    var phone = phone_with_long_posts()
+    ada = phone.owner
+    expect post(ada, long_text, "sport") == 4 and follow(ada, ["news"]).status() == 204
+    expect phone.sync() == :nothing
+
+    expect follow(ada, []).status() == 204 and ada.get("/topics").body == `{"topics":[]}`
+    expect receive_patch(edit phone, phone.ask()) == [`{"r":2}`, "4 at 0"]
+    expect phone.ids() == [4, 3, 2]
+  })
+}
+
 test "new posts go on top after a clock that was a year ahead is put right" with scenarios {
   with_server(() => {
     move_clock(365 * day)
@@ -79,6 +95,28 @@ test "new posts go on top after a clock that was a year ahead is put right" with
     wait(20m)
     post_many(bayo, 1)
     expect phone.sync() == :patch and phone.ids()[..4] == [33, 31, 32, 30]
+  })
+}
+
+test "a new post goes on from a removed one's time, after the clock goes back and a restart"
+    with scenarios {
+  with_server(() => {
+    ada = sign_up("ada")
+    expect react(ada, post(ada, long_text)).status() == 204
+    wait(20m)
+    expect post(ada, long_text) == 2 and ada.delete("/posts/2").status() == 204
+    move_clock(-2h)
+    kill_and_start()
+
+    expect post(ada, long_text) == 3
+    var phone = Phone(ada, limit: 5)
+    expect phone.sync() == :whole and phone.ids() == [1, 3]
+    expect phone.posts[1].time < phone.posts[0].time
+
+    // That makes 31 minutes since post 1, whose reaction is worth 30.
+    wait(11m)
+    expect post(ada, long_text) == 4
+    expect phone.sync() == :patch and phone.ids() == [4, 1, 3]
   })
 }
 

@@ -3,7 +3,8 @@ import tasks
 import server/scenarios { set_disk_fault }
 import ../phone { Phone }
 import ./helpers {
-  kill_and_start, post, post_many, post_the_news, react, send_post, sign_up, with_server,
+  kill_and_start, phone_with_long_posts, post, post_many, post_the_news, react, send_post, sign_up,
+  with_server,
 }
 
 test "a version that isn't this device's gets the whole list" with scenarios {
@@ -34,6 +35,17 @@ test "a phone's limit can rise or fall" with scenarios {
     expect phone.sync() == :patch and phone.ids() == [6, 5, 4, 3, 2]
     phone.set_limit(2)
     expect phone.sync() == :whole and phone.ids() == [6, 5]
+  })
+}
+
+test "a version that a lower limit forgot doesn't come back when the limit does" with scenarios {
+  with_server(() => {
+    var phone = phone_with_long_posts()
+    forgotten = phone.version
+    expect phone.sync() == :nothing
+    phone.set_limit(2)
+    phone.set_limit(3)
+    expect phone.sync() == :whole and phone.ids() == [3, 2, 1] and phone.version != forgotten
   })
 }
 
