@@ -6,7 +6,7 @@ limits src/main.stet
   may read $BACKUP_SENT
   // `including` lets an operator link a subfolder to another disk, which they name in MORE_DATA.
   may edit ($DATA or data) including $MORE_DATA
-  // Every route and job has to prove the rules in src/state.stet.
+  // Every route and job has to prove the rules in src/rules.stet.
   // Only a start may change an account without a caller who outranks it.
   only src/admin may use members.allowed_by_app
   nobody may use saved_state.Tx.skip_proof

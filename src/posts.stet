@@ -49,7 +49,7 @@ pub fn recover_last_post_time() {
 }
 
 fn go_on_from_latest(edit state: State) {
-  claim state.is_in_time()
+  claim state.has_no_post_after_last_time()
 
   stored = state.standings.all().values()
   latest = stored.max_by(standing => standing.ranked_at()) else return

@@ -1,5 +1,5 @@
-// The stored data, and the rules that it follows. Rows are kept in memory, and each change is
-// synced to a log on disk before its response is sent.
+// The stored data. Rows are kept in memory, and each change is synced to a log on disk before its
+// response is sent. rules.stet has the rules that every change follows.
 import server/private_rows { Private }
 import server/saved_state { Tx }
 import server/store
@@ -9,10 +9,7 @@ import ./ranking { Interests, PostTime, Standing }
 import ./recent_posts { RecentPosts }
 import ./roles
 
-pub const max_posts_per_member = 10_000
-pub const max_devices_per_member = 20
-pub const max_total_limit_per_member = 400
-pub const max_reactions_per_member = 100_000
+part rules
 
 pub data Post { author_id: Text, author_name: Text, text: PostText }
 
@@ -117,7 +114,7 @@ pub spec fn State.could_have_sent(self, card: Card) -> Bool {
 }
 
 // Topics aside, `new` outranks each stored post whenever it has at least as many reactions.
-spec fn State.is_all_below(self, id: PostId, new: Standing) -> Bool {
+spec fn State.is_every_post_outranked_by(self, id: PostId, new: Standing) -> Bool {
   every earlier_id: PostId, fewer: Size, more: Size {
     if @standings.row(earlier_id) is some(earlier) and fewer <= more {
       (Standing { ..new, reactions: more }.score(), id)
@@ -127,7 +124,7 @@ spec fn State.is_all_below(self, id: PostId, new: Standing) -> Bool {
 }
 
 // No stored post counts as made after the last one.
-pub spec fn State.is_in_time(self) -> Bool {
+pub spec fn State.has_no_post_after_last_time(self) -> Bool {
   every id: PostId {
     if @standings.row(id) is some(standing) {
       @last_post_time is some(last) and standing.ranked_at() <= last.ranked_at
@@ -137,7 +134,7 @@ pub spec fn State.is_in_time(self) -> Bool {
 
 // What's true of a new server, and after every change.
 pub spec fn State.is_valid(self) -> Bool {
-  @is_in_time() and every id: PostId {
+  @has_no_post_after_last_time() and every id: PostId {
     count = @reactions.count_in(:under(id))
     (@posts.row(id) is none) == (@standings.row(id) is none)
       and (if @standings.row(id) is some(standing) {
@@ -151,164 +148,3 @@ pub spec fn State.is_valid(self) -> Bool {
 }
 
 pub proof fn new_state_is_valid() { claim State {}.is_valid() }
-
-fn State.is_counted(self, id: PostId) -> Bool {
-  standing = @standings.get(id) else return true
-  standing.reactions == @reactions.count_under(id)
-}
-
-pub State is saved_state.Stored {
-  keeps_members = true
-
-  // This runs after every change, whichever route or job made it. If a rule is broken, nothing is
-  // saved.
-  fn rules(before: State, after: State, edit tx: Tx) {
-    // A new table won't compile until it's listed here. Give it a rule, or write `name: _`.
-    State {
-      posts,
-      standings,
-      sweeps: _,
-      reactions,
-      last_post_id,
-      last_post_time: _,
-      devices,
-      interests,
-      recent_posts: _,
-      bans,
-      admin_hashes: _,
-    } = after
-
-    // Patches rely on the next two rules, since they never resend a post that a phone holds.
-    ids_are_new = last_post_id >= before.last_post_id
-      and posts.all_changes(before.posts, (id, old_post, _) => {
-        old_post is not none or before.last_post_id < id <= last_post_id
-      })
-
-    kept_ids_are_new = tx.keeps_rule("a post's id is never used again", ids_are_new)
-    proved require kept_ids_are_new
-
-    never_edited = posts.all_changes(before.posts, (_, old_post, new_post) => {
-      old_post is none or new_post is none
-    })
-      and standings.all_changes(before.standings, (_, old_row, new_row) => {
-        (some(was), some(now)) = (old_row, new_row) else return true
-        now == Standing { ..was, reactions: now.reactions }
-      })
-
-    kept_never_edited = tx.keeps_rule("a post is never edited", never_edited)
-    proved require kept_never_edited
-
-    true_author = posts.all_new_values(before.posts, post => post.author_id, id => id == tx.user_id)
-    kept_true_author = tx.keeps_rule("a post's author is the member who wrote it", true_author)
-    proved require kept_true_author
-
-    not_blank = posts.all_new_values(before.posts, post => post.text, text => not is_blank(text))
-    kept_not_blank = tx.keeps_rule("a new post isn't blank", not_blank)
-    proved require kept_not_blank
-
-    removed_by_right = posts.all_old_rows(before.posts, post => {
-      post.author_id == tx.user_id or tx.role >= roles.moderator
-    })
-
-    kept_removed_by_right =
-      tx.keeps_rule("only its author or a moderator can remove a post", removed_by_right)
-    proved require kept_removed_by_right
-
-    within_quota = posts.all_new_values(
-      before.posts,
-      post => post.author_id,
-      id => posts.count_by(it => it.author, id) <= max_posts_per_member,
-    )
-    tx.guard_rule("a member's posts are limited", within_quota, message: "You have too many posts.")
-
-    all_ranked = posts.all_changes(before.posts, (id, _, _) => posts.has(id) == standings.has(id))
-      and standings.all_changes(before.standings, (id, _, _) => posts.has(id) == standings.has(id))
-    tx.guard_rule("a post is ranked for as long as it's stored", all_ranked)
-
-    counts_are_true = reactions.all_changes(
-      before.reactions,
-      ((id, _), _, _) => after.is_counted(id),
-    ) and standings.all_changes(before.standings, (id, _, _) => after.is_counted(id))
-    tx.guard_rule("a post's count is the number of its reactions", counts_are_true)
-
-    // The exception is for sweeping up after a removed post.
-    only_own_reactions = reactions.all_changes(before.reactions, ((id, member), _, new_row) => {
-      member == tx.user_id or (new_row is none and not posts.has(id))
-    })
-
-    tx.guard_rule("a member can change only their own reactions", only_own_reactions)
-
-    tx.guard_rule(
-      "a member's reactions are limited",
-      reactions.count_by(it => it.member, tx.user_id) <= max_reactions_per_member,
-      message: "You have too many reactions.",
-    )
-
-    only_own_devices = devices.all_changes(before.devices, ((member, _), _, new_row) => {
-      member == tx.user_id and (new_row?.owner else member) == member
-    })
-
-    kept_only_own_devices =
-      tx.keeps_rule("a member can change only their own devices", only_own_devices)
-    proved require kept_only_own_devices
-
-    tx.guard_rule(
-      "a member's devices are limited",
-      devices.count_under(tx.user_id) <= max_devices_per_member,
-      message: "You have too many devices.",
-    )
-
-    // An earlier build may have saved more, and then the total only mustn't rise.
-    total_limit = devices.sum_by(it => it.limits, tx.user_id)
-    tx.guard_rule(
-      "a member's devices' limits are limited in total",
-      total_limit <= max_total_limit_per_member
-        or total_limit <= before.devices.sum_by(it => it.limits, tx.user_id),
-      message: "Your devices' limits can't add up to over 400.",
-    )
-
-    only_own_interests = interests.all_changes(before.interests, (member, _, new_row) => {
-      member == tx.user_id and (new_row?.owner else member) == member
-    })
-
-    kept_only_own_interests =
-      tx.keeps_rule("a member can change only their own topics", only_own_interests)
-    proved require kept_only_own_interests
-
-    banned_add_nothing = posts.all_new_values(
-      before.posts,
-      post => post.author_id,
-      id => not before.bans.has(id),
-    )
-      and reactions.all_changes(before.reactions, ((_, member), _, new_row) => {
-        new_row is none or not before.bans.has(member)
-      })
-
-    kept_banned_add_nothing =
-      tx.keeps_rule("a banned member adds no post and no reaction", banned_add_nothing)
-    proved require kept_banned_add_nothing
-
-    banned_by_right = bans.all_changes(before.bans, (_, _, _) => tx.role >= roles.moderator)
-    kept_banned_by_right = tx.keeps_rule("only a moderator can ban or lift a ban", banned_by_right)
-    proved require kept_banned_by_right
-
-    if not tx.skips_proof {
-      proved require if before.is_valid() { after.is_valid() }
-      proved require if before.is_valid() { all_ranked and counts_are_true and only_own_reactions }
-
-      // Whatever the clock did, a new post outranks every earlier one that has no more reactions.
-      proved require every id: PostId {
-        if before.is_valid()
-            and before.standings.row(id) is none
-            and standings.row(id) is some(new) {
-          before.is_all_below(id, new)
-        }
-      }
-
-      // A post on a phone stays good, however long ago it was sent.
-      proved require every card: Card {
-        if before.could_have_sent(card) { after.could_have_sent(card) }
-      }
-    }
-  }
-}

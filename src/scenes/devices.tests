@@ -48,6 +48,16 @@ test "a member's phones can hold 400 posts between them" with scenarios {
   })
 }
 
+test "a refusal names its quota, which is the number of devices if both are broken" with scenarios {
+  with_server(() => {
+    ada = sign_up("ada")
+    for i in 0..20 { _ = register(ada, "phone-{i}", 20) }
+    expect register(ada, "phone-0", 21).text_at("message")
+      == "Your devices' limits can't add up to over 400."
+    expect register(ada, "spare", 1).text_at("message") == "You have too many devices."
+  })
+}
+
 test "a phone's limit is refused just when it would take its owner's total over 400"
     with scenarios {
   var rng = random.new(each(1, 2, 3))
