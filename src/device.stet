@@ -25,6 +25,14 @@ pub Device is store.Row
 
 pub fn Device.new(limit: Limit) -> Device { Device { limit } }
 
+// The order matters, since it decides which version is dropped next. Comparing two Devices would
+// miss that, as `==` ignores a Map's order.
+pub data VersionNames { oldest_first: List<Text>, last_named: Text }
+
+pub fn Device.version_names(self) -> VersionNames {
+  VersionNames { oldest_first: @versions.keys(), last_named: @last_named }
+}
+
 // Forgets the versions that no longer fit, so a phone that names one gets a whole list.
 pub fn Device.set_limit(edit self, limit: Limit) {
   claim @limit == limit and @preview == old @preview and @last_named == old @last_named

@@ -8,7 +8,7 @@ test "a list that's sent again keeps its name, and becomes the newest" {
   expect device.versions.keys() == ["b", "a"]
 }
 
-test "the version in use is kept, along with the latest seven others" {
+test "the version that was last named is kept, along with the latest seven others" {
   var device = Device(3)
   for id in 0..20 {
     device.note_named(if id == 3 { "v2" } else { "unknown" })

@@ -61,22 +61,18 @@ pub fn plan_sync(edit state: State, viewer: Viewer, name: Str, have: Str, new_na
       and was_sent(result.feed, list, state)
   }
 
-  // The reply may be lost, so no other name comes to mean another list, and `have` is kept.
+  // No setting changes, and no other name comes to mean another list.
   claim if access.device(old state, viewer, name) is some(was) {
     access.device(state, viewer, name) is some(now)
       and now.limit == was.limit
       and now.preview == was.preview
-      and (if was.versions.has(have) {
-        now.versions.get(have) == was.versions.get(have)
-      } else {
-        true
-      })
       and every version, list in now.versions {
         version == new_name or was.versions.get(version) == some(list)
       }
   }
 
-  // So is the version that the phone last named, if this sync names none that's remembered.
+  // The reply may be lost, so the version that the phone last named is kept. That's `have`, if it's
+  // remembered.
   claim if access.device(old state, viewer, name) is some(was) {
     access.device(state, viewer, name) is some(now)
       and now.last_named == (if was.versions.has(have) { have } else { was.last_named })
@@ -100,16 +96,16 @@ pub fn plan_sync(edit state: State, viewer: Viewer, name: Str, have: Str, new_na
   }
 
   held = copy device.versions.get(have)
-  saved_names = (copy device.last_named, device.versions.keys())
+  saved_names = device.version_names()
   device.note_named(have)
   posts = feed.map(card => card.seen())
   version = if held == some(posts) { copy have } else { device.remember(posts, new_name) }
   plan = Plan { have, held, version, feed, limit: device.limit }
 
-  // A phone that's asking again, while it's current or for a lost reply, costs no write.
-  if (device.last_named, device.versions.keys()) != saved_names {
-    access.save_device(edit state, viewer, name, device)
-  }
+  // A sync changes no setting and gives no name another list, so the row has changed only if its
+  // names have. A phone that's asking again, while it's current or for a lost reply, costs no
+  // write.
+  if device.version_names() != saved_names { access.save_device(edit state, viewer, name, device) }
 
   plan
 }

@@ -62,17 +62,24 @@ fn sync(caller: SignedIn<Text>, request: Request, name: DeviceName, asking: Aski
   if asking.cap() is some(cap) and cost > cap { quote(cost) } else { reply }
 }
 
+// A phone that's current is told so even if there's no room to save which version it named.
 fn save_plan(caller: SignedIn<Text>, name: DeviceName, have: Str) -> Plan {
-  database.change(caller, (state, tx) => {
-    plan_sync(edit state, access.writer_for(tx), name, have, new_version_name())
-  }) catch error.Error { status: 507, .. } {
-    // A phone that's current is told so even if there's no room to save which version it named.
-    database.change(caller, (state, tx) => {
-      plan = plan_sync(edit state, access.writer_for(tx), name, have, new_version_name())
-      if plan.is_current() { tx.rollback() }
-      plan
-    })
+  plan_in_store(caller, name, have, saves_if_current: true) catch error.Error { status: 507, .. } {
+    plan_in_store(caller, name, have, saves_if_current: false)
   }
+}
+
+fn plan_in_store(
+  caller: SignedIn<Text>,
+  name: DeviceName,
+  have: Str,
+  saves_if_current: Bool,
+) -> Plan {
+  database.change(caller, (state, tx) => {
+    plan = plan_sync(edit state, access.writer_for(tx), name, have, new_version_name())
+    if not saves_if_current and plan.is_current() { tx.rollback() }
+    plan
+  })
 }
 
 data Quote is Json { cost: Size }
