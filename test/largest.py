@@ -3,59 +3,38 @@
 
 The phone here reads the replies with Python's own JSON and gzip.
 """
-import gzip
-import http.client
-import json
-import os
 import random
-import subprocess
 import time
 from concurrent.futures import ThreadPoolExecutor
+
+from server import Client, join, running
 
 LIMIT, TOPICS, POSTS_EACH, TEXT_BYTES = 200, 50, 100, 2000
 
 
-def call(token, method, path, body=None, encoding="identity", statuses=(200, 201, 204)):
-    headers = {"content-type": "application/json", "accept-encoding": encoding}
-    if token:
-        headers["authorization"] = "Bearer " + token
-    connection = http.client.HTTPConnection("127.0.0.1", int(os.environ["PORT"]), timeout=60)
-    connection.request(method, path, body and json.dumps(body), headers)
-    reply = connection.getresponse()
-    sent = reply.read()
-    connection.close()
-    assert reply.status in statuses, (method, path, reply.status, sent)
-    text = gzip.decompress(sent) if reply.getheader("content-encoding") else sent
-    return (json.loads(text) if text else None), len(sent)
-
-
-def join(name):
-    return call(None, "POST", "/join", {"name": name, "password": "a long password"})[0]["token"]
-
-
 def join_and_follow_all(name):
-    token = join(name)
-    call(token, "PUT", "/topics", {"topics": [f"topic-{i}" for i in range(TOPICS)]})
-    return token
+    reader = join(name)
+    reader.call(204, "PUT", "/topics", {"topics": [f"topic-{i}" for i in range(TOPICS)]})
+    return reader
 
 
 class Phone:
-    def __init__(self, token, name, encoding):
-        self.token, self.name, self.encoding = token, name, encoding
+    def __init__(self, owner, name, encoding):
+        self.client, self.name = Client(owner.token, encoding), name
         self.version, self.posts = "", []
         self.register()
 
     def register(self, **settings):
-        call(self.token, "PUT", f"/devices/{self.name}", {"limit": LIMIT, **settings})
+        self.client.call(204, "PUT", f"/devices/{self.name}", {"limit": LIMIT, **settings})
 
     def quote(self, is_whole=False):
         path = f"/devices/{self.name}/sync?have={'' if is_whole else self.version}&max=0"
-        return call(self.token, "POST", path, encoding=self.encoding, statuses=[412])[0]["cost"]
+        return self.client.call(412, "POST", path)["cost"]
 
     def sync(self, cost=None):
         start = time.monotonic()
         path = f"/devices/{self.name}/sync?have={self.version}" + (f"&max={cost}" if cost else "")
-        update, size = call(self.token, "POST", path, encoding=self.encoding)
+        update, size = self.client.call_with_size([200, 204], "POST", path)
         assert cost in (None, size)
         kind = next(iter(update)) if update else "nothing"
         print(f"{self.name}: {kind}, {size} bytes, {(time.monotonic() - start) * 1000:.0f} ms")
@@ -95,20 +74,20 @@ class Phone:
             self.posts.insert(*step["i"])
 
 
-def write_posts(author, is_long):
-    token, rng = join(f"author{author}"), random.Random(author)
+def write_posts(number, is_long):
+    author, rng = join(f"author{number}"), random.Random(number)
     for i in range(POSTS_EACH):
         # JSON takes six bytes for each of these, and they compress badly. Alone they'd be blank.
         controls = "\x01\x02\x03\x04\x05\x06"
         text = "".join(rng.choices(controls, k=TEXT_BYTES - 1)) + "!" if is_long else "hi"
-        call(token, "POST", "/posts", {"topic": f"topic-{i % TOPICS}", "text": text})
+        author.call(201, "POST", "/posts", {"topic": f"topic-{i % TOPICS}", "text": text})
 
 
 def check(pool):
     # Every followed topic has a phone's worth of posts, and the newest 300 are as long as can be.
     authors = LIMIT * TOPICS // POSTS_EACH
-    list(pool.map(lambda author: write_posts(author, False), range(3, authors)))
-    list(pool.map(lambda author: write_posts(author, True), range(3)))
+    list(pool.map(lambda number: write_posts(number, False), range(3, authors)))
+    list(pool.map(lambda number: write_posts(number, True), range(3)))
     reader = join_and_follow_all("reader")
     phones = [Phone(reader, "plain", "identity"), Phone(reader, "zipped", "gzip")]
     assert [phone.sync() for phone in phones] == ["whole", "whole"]
@@ -117,7 +96,7 @@ def check(pool):
     # Reactions to a random half of the long posts shuffle the feed, and bring in others.
     last_id = LIMIT * TOPICS
     for post_id in random.Random(1).sample(range(last_id - 299, last_id + 1), 150):
-        call(reader, "PUT", f"/posts/{post_id}/reaction")
+        reader.call(204, "PUT", f"/posts/{post_id}/reaction")
     assert list(pool.map(Phone.sync, phones)) == ["patch", "patch"]
     fresh = Phone(join_and_follow_all("other reader"), "fresh", "identity")
     fresh.sync()
@@ -129,21 +108,15 @@ def check(pool):
         assert phone.sync(phone.quote()) == "patch"
         assert phone.posts == [{**post, "t": post["t"][:20], "x": 1980} for post in fresh.posts]
         top = phone.posts[0]
-        rest, _ = call(reader, "GET", f"/posts/{top['i']}/text?from=20", encoding=phone.encoding)
+        rest = phone.client.call(200, "GET", f"/posts/{top['i']}/text?from=20")
         assert top["t"] + rest["t"] == fresh.posts[0]["t"]
         phone.register()
         cost, whole_cost = phone.quote(), phone.quote(is_whole=True)
         kind = phone.sync(cost)
         assert cost <= whole_cost and phone.posts == fresh.posts
         # After gzip, the order in which the authors' posts were saved decides which is smaller.
-        assert kind == "patch" or (phone.encoding == "gzip" and cost == whole_cost)
+        assert kind == "patch" or (phone.client.encoding == "gzip" and cost == whole_cost)
 
 
-server = subprocess.Popen([os.environ["PROGRAM"]], stdout=subprocess.PIPE, stderr=open("log", "w"))
-try:
-    assert server.stdout.readline().startswith(b"ready")
-    with ThreadPoolExecutor(8) as threads:
-        check(threads)
-finally:
-    server.terminate()
-    server.wait()
+with running(), ThreadPoolExecutor(8) as threads:
+    check(threads)
