@@ -52,6 +52,6 @@ fn go_on_from_latest(edit state: State) {
   claim state.has_no_post_after_last_time()
 
   stored = state.standings.all().values()
-  latest = stored.max_by(standing => standing.ranked_at()) else return
-  state.last_post_time = PostTime(latest.ranked_at())
+  latest = stored.max_by(standing => standing.time().ranked_at) else return
+  state.last_post_time = PostTime(latest.time().ranked_at)
 }

@@ -127,7 +127,7 @@ spec fn State.is_every_post_outranked_by(self, id: PostId, new: Standing) -> Boo
 pub spec fn State.has_no_post_after_last_time(self) -> Bool {
   every id: PostId {
     if @standings.row(id) is some(standing) {
-      @last_post_time is some(last) and standing.ranked_at() <= last.ranked_at
+      @last_post_time is some(last) and standing.time().ranked_at <= last.ranked_at
     }
   }
 }

@@ -93,8 +93,22 @@ def check_misdated_posts():
         assert abs(posts[0]["w"] - time.time()) < 60
 
 
+def check_saved_post_time():
+    """From commit 2044102, which opened before_clock_rule.
+
+    Ada then removed post 2, wrote posts 5 and 6, and removed those too. So only the saved time of
+    the last post can put her next one above post 3.
+    """
+    with running_on("before_shared_post_time"):
+        ada = log_in("ada")
+        ada.call(201, "POST", "/posts", {"topic": "news", "text": "Light don come"})
+        _, posts = ada.call(200, "POST", "/devices/itel/sync")["whole"]
+        assert [post["i"] for post in posts] == [7, 3, 4, 1]
+
+
 check_before_bans()
 check_before_previews()
 check_member_over_the_total()
 check_new_admin_password()
 check_misdated_posts()
+check_saved_post_time()
