@@ -14,30 +14,29 @@ pub fn set_up() {
   admin = database.members().any_by_name(name) else return
   if admin.role != roles.admin { return }
 
-  changed = hash_if_changed(database.state().admin_hashes.get(admin.id)) catch refusal {
-    if refusal.cause is not :setting { fail refusal }
-    Log.line("the admin's password wasn't changed: {refusal}")
-    return
-  }
-
-  hash = changed else return
+  last_hash = database.state().admin_hashes.get(admin.id)
+  hash_for_next_start = hash_if_new_and_strong(last_hash) else return
   secret = settings.secret("ADMIN_PASSWORD") else panic("it was just hashed")
-  password = members.hash_password(secret.expose(), database)
+  hash_for_logins = members.hash_password(secret.expose(), database)
   database.change(rules.no_caller(), (state, tx) => {
-    members.set_password(edit tx, admin.id, password, members.allowed_by_app(), database)
-    state.admin_hashes.put(admin.id, hash)
+    members.set_password(edit tx, admin.id, hash_for_logins, members.allowed_by_app(), database)
+    state.admin_hashes.put(admin.id, hash_for_next_start)
     tx.allow_when_full()
   })
 
   Log.line("the admin's password is now ADMIN_PASSWORD, and any earlier tokens have ended")
 }
 
-// With no hash to compare it with, the password has to count as changed, in case the old one
-// leaked.
-fn hash_if_changed(last: Text?) -> Text? {
-  match last {
+// Returns a hash of ADMIN_PASSWORD, or none if it's missing, unchanged or too weak. With no hash to
+// compare it with, it has to count as changed, in case the old one leaked.
+fn hash_if_new_and_strong(last_hash: Text?) -> Text? {
+  match last_hash {
     some(hash) =>
       account.hash_env_password_if_changed("ADMIN_PASSWORD", account.PasswordRules {}, hash)
     none => account.hash_env_password("ADMIN_PASSWORD", account.PasswordRules {})
+  } catch refusal {
+    if refusal.cause is not :setting { fail refusal }
+    Log.line("the admin's password wasn't changed: {refusal}")
+    none
   }
 }

@@ -24,6 +24,7 @@ import ./roles
 import ./state { database }
 import ./sync
 import ./topics
+import ./upgrade
 
 // A private row can only be read for its owner. That takes this claim and those in access.stet.
 claim never uses private_rows.read_as except [access.viewer_for, access.writer_for]
@@ -64,7 +65,7 @@ fn main() {
   http_config.validate(host)
   with saved_state.Store = database.open(saved_state.Options { idempotency_key_ttl }) {
     admin.set_up()
-    posts.recover_last_post_time()
+    upgrade.recover_last_post_time()
     cores.each(config.core_count(port), _ => {
       http.serve(
         host,

@@ -2,7 +2,6 @@
 import error
 import json { Json }
 import server/http { Created, Reply, Request, Response, SignedIn }
-import server/rules
 import server/verbs { Verbs }
 import ./bans
 import ./card { is_blank, PostId, PostText, Topic }
@@ -37,21 +36,4 @@ fn create(caller: SignedIn<Text>, request: Request, new: NewPost) -> Response {
     state.standings.insert(id, Standing(new.topic, time))
     Created(Posted { id }).respond()
   })
-}
-
-// Earlier builds didn't save the last post's time, so the next post goes on from the latest that's
-// stored. Call this at the start, before one can be removed.
-pub fn recover_last_post_time() {
-  database.change(rules.no_caller(), (state, tx) => {
-    if state.last_post_time is none { go_on_from_latest(edit state) }
-    tx.allow_when_full()
-  })
-}
-
-fn go_on_from_latest(edit state: State) {
-  claim state.has_no_post_after_last_time()
-
-  stored = state.standings.all().values()
-  latest = stored.max_by(standing => standing.time().ranked_at) else return
-  state.last_post_time = PostTime(latest.time().ranked_at)
 }
