@@ -51,9 +51,3 @@ pub Card is Json {
 pub data Seen { id: PostId, reactions: Size, left_out: Size = 0 }
 
 pub fn Card.seen(self) -> Seen { Seen { id: @id, reactions: @reactions, left_out: @left_out } }
-
-pub fn has_no_repeats(ids: [PostId]) -> Bool {
-  every i in 0..ids.size {
-    every j in 0..i { ids[i] != ids[j] }
-  }
-}

@@ -1,7 +1,7 @@
 // Works out the steps that turn the list on a phone into the current feed.
 //
 // A post's "rank" here is its position in the feed. One that has left the feed has none.
-import ./card { Card, has_no_repeats, Seen }
+import ./card { Card, PostId, Seen }
 import ./longest_run { is_run, longest_run }
 import ./step {
   after_step, extended, replay, replay_joined, replay_with_more_room, shortened, size_after, Step,
@@ -70,8 +70,22 @@ spec fn removes_late(size: Int, steps: [Step], limit: Int) -> Bool {
   }
 }
 
+// The fewest posts that a phone may hold partway through a patch: as many as it began with or will
+// end with, or else just one short of full.
+spec fn fewest_held(size: Int, final_size: Int, limit: Int) -> Int {
+  min(min(size, final_size), limit - 1)
+}
+
 spec fn never_holds_under(size: Int, steps: [Step], least: Int) -> Bool {
   every done in 0..=steps.size { size_after(size, steps[..done]) >= least }
+}
+
+// Proofs say this with `all_distinct`. But that's a spec function, which can't run, and a plain
+// `require` has to.
+fn has_no_repeats(ids: [PostId]) -> Bool {
+  every i in 0..ids.size {
+    every j in 0..i { ids[i] != ids[j] }
+  }
 }
 
 // Where a held text is shorter than the feed's, it ends between two of that one's characters.
@@ -126,47 +140,52 @@ pub fn steps_between(held: [Seen], feed: [Card], limit: Size) -> List<Step> {
   claim inserted_by(result) == feed.filter(card => not held.any(seen => seen.id == card.id))
   claim removes_late(held.size, result, limit)
 
-  // Wherever the line drops, the phone has at least as many posts as it began with or will end
-  // with, or else it's just one short of full.
-  claim never_holds_under(held.size, result, min(min(held.size, feed.size), limit - 1))
+  // Wherever the line drops, the phone isn't left short of posts.
+  claim never_holds_under(held.size, result, fewest_held(held.size, feed.size, limit))
 
-  (first, ranks) = update_in_place(held, feed)
-  second = rearrange(ranks, feed, limit)
-  proof after_updates(held.size, first, second, limit, min(min(held.size, feed.size), limit - 1))
+  Updated { updates, ranks } = update_in_place(held, feed)
+  rearranging = rearrange(ranks, feed, limit)
+  spec fewest = fewest_held(held.size, feed.size, limit)
+  proof after_updates(held.size, updates, rearranging, limit, fewest)
   proof new_cards_are(ranks, held, feed, feed.size)
   prove every phone: [Card] {
-    if is_remembered_as(phone, held, feed) { replay(phone, first + second, limit) == some(feed) }
+    if is_remembered_as(phone, held, feed) {
+      replay(phone, updates + rearranging, limit) == some(feed)
+    }
   } by {
-    replay_with_more_room(phone, first, held.size, limit)
-    if replay(phone, first, limit) is some(updated) {
-      replay_joined(phone, first, updated, second, limit)
+    replay_with_more_room(phone, updates, held.size, limit)
+    if replay(phone, updates, limit) is some(updated) {
+      replay_joined(phone, updates, updated, rearranging, limit)
     }
   }
 
-  first + second
+  updates + rearranging
 }
 
-// Returns the steps that change counts and texts, and the rank of each held post.
-fn update_in_place(held: [Seen], feed: [Card]) -> (List<Step>, List<Size?>) {
+// The steps that change counts and texts, and the rank of each held post.
+data Updated { updates: List<Step>, ranks: List<Size?> }
+
+fn update_in_place(held: [Seen], feed: [Card]) -> Updated {
   proved require held.all_distinct(seen => seen.id), feed.all_distinct(card => card.id)
   proved require every seen in held { is_cut_cleanly(seen, feed) }
-  claim result.1.size == held.size and are_ranks(result.1, feed.size)
-  claim staying(result.1) == ranks_kept(held, feed)
+  claim result.ranks.size == held.size and are_ranks(result.ranks, feed.size)
+  claim staying(result.ranks) == ranks_kept(held, feed)
   claim every rank in 0..feed.size {
-    result.1.has(rank) == held.any(seen => seen.id == feed[rank].id)
+    result.ranks.has(rank) == held.any(seen => seen.id == feed[rank].id)
   }
 
-  claim every step in result.0 { step is not :move(_, _) | :insert(_, _) | :remove(_) }
-  claim result.0.count(step => step is :recount(_, _))
+  claim every step in result.updates { step is not :move(_, _) | :insert(_, _) | :remove(_) }
+  claim result.updates.count(step => step is :recount(_, _))
     == held.count(seen => has_new_count(seen, feed))
-  claim result.0.count(step => step is :extend(_, _) | :keep(_, _))
+  claim result.updates.count(step => step is :extend(_, _) | :keep(_, _))
     == held.count(seen => has_new_cut(seen, feed))
-  claim result.0.sum(step => bytes_added(step)) == held.sum(seen => bytes_lacking(seen, feed))
-  claim leaving(result.1) == held.count(seen => has_left(seen, feed))
-  claim staying(result.1).size == held.count(seen => not has_left(seen, feed))
+  claim result.updates.sum(step => bytes_added(step)) == held.sum(seen => bytes_lacking(seen, feed))
+  claim leaving(result.ranks) == held.count(seen => has_left(seen, feed))
+  claim staying(result.ranks).size == held.count(seen => not has_left(seen, feed))
   claim every phone: [Card] {
     if is_remembered_as(phone, held, feed) {
-      replay(phone, result.0, held.size) is some(updated) and shows(updated, result.1, feed)
+      replay(phone, result.updates, held.size) is some(updated)
+        and shows(updated, result.ranks, feed)
     }
   }
 
@@ -198,7 +217,7 @@ fn update_in_place(held: [Seen], feed: [Card]) -> (List<Step>, List<Size?>) {
     }
   }
 
-  (steps, ranks)
+  Updated { updates: steps, ranks }
 }
 
 // The step that turns the text that was sent as `seen` into `card`'s.
@@ -247,7 +266,7 @@ fn rearrange(ranks: [Size?], feed: [Card], limit: Size) -> List<Step> {
 
   claim inserted_by(result) == new_cards(ranks, feed, feed.size)
   claim removes_late(ranks.size, result, limit)
-  claim never_holds_under(ranks.size, result, min(min(ranks.size, feed.size), limit - 1))
+  claim never_holds_under(ranks.size, result, fewest_held(ranks.size, feed.size, limit))
 
   kept = ranks.filter_map(rank => rank)
   unmoved = longest_run(kept)

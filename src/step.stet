@@ -69,6 +69,8 @@ pub spec fn size_after(size: Int, steps: [Step]) -> Int {
   size + steps.count(step => step is :insert(_, _)) - steps.count(step => step is :remove(_))
 }
 
+// patch.stet's claims about how full a phone is use `size_after`, which only counts steps. This
+// shows that it's what the phone really holds. So keep it, though no other proof calls it.
 pub proof fn size_after_matches_replay(cards: [Card], steps: [Step], limit: Int) {
   claim if replay(cards, steps, limit) is some(after) {
     after.size == size_after(cards.size, steps)
@@ -90,15 +92,15 @@ pub proof fn replay_with_more_room(cards: [Card], steps: [Step], limit: Int, lar
 
 pub proof fn replay_joined(
   cards: [Card],
-  first: [Step],
+  earlier: [Step],
   between: [Card],
-  second: [Step],
+  later: [Step],
   limit: Int,
 ) {
-  require replay(cards, first, limit) == some(between)
-  claim replay(cards, first + second, limit) == replay(between, second, limit)
+  require replay(cards, earlier, limit) == some(between)
+  claim replay(cards, earlier + later, limit) == replay(between, later, limit)
 
-  if second.size > 0 {
-    replay_joined(cards, first, between, second[..second.size - 1], limit)
+  if later.size > 0 {
+    replay_joined(cards, earlier, between, later[..later.size - 1], limit)
   }
 }

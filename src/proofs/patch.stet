@@ -160,13 +160,13 @@ proof fn removed_last(size: Int, start: [Step], steps: [Step], limit: Int, end: 
   require only_makes_room(size, start, limit), ends_with_removals(steps, start)
   require size_after(size, steps) == end
   claim removes_late(size, steps, limit)
-  claim never_holds_under(size, steps, min(min(size, end), limit - 1))
+  claim never_holds_under(size, steps, fewest_held(size, end, limit))
 }
 
 // Steps that neither add nor remove a post can go first.
-proof fn after_updates(size: Int, first: [Step], second: [Step], limit: Int, least: Int) {
-  require every step in first { step is not :insert(_, _) | :remove(_) }
-  require removes_late(size, second, limit), never_holds_under(size, second, least)
-  claim removes_late(size, first + second, limit), never_holds_under(size, first + second, least)
-  claim inserted_by(first + second) == inserted_by(second)
+proof fn after_updates(size: Int, updates: [Step], rest: [Step], limit: Int, least: Int) {
+  require every step in updates { step is not :insert(_, _) | :remove(_) }
+  require removes_late(size, rest, limit), never_holds_under(size, rest, least)
+  claim removes_late(size, updates + rest, limit), never_holds_under(size, updates + rest, least)
+  claim inserted_by(updates + rest) == inserted_by(rest)
 }
