@@ -20,28 +20,27 @@
 17. The version that my phone last named can be patched, whatever was asked or refused in between. A sync that gets an error other than 412 may not count as naming it. Nor does one count that gets 204 when there's no room to save.
 
 ## Other rules
-- Anyone may join, and every member can be shown every post. A post can't be edited, and a removal is final.
+- Anyone may join, and every member can be shown every post. A removal is final.
 - An account can't be deleted. One address may sign up 600 members an hour.
-- A post's text is up to 2,000 bytes, is kept exactly as it was sent, and can't be blank. It's blank if each character is white space, a control character, a Unicode Default_Ignorable_Code_Point or U+2800. A blank post that's already stored stays until it's removed.
+- A post's text is up to 2,000 bytes, is kept exactly as it was sent, and can't be blank. It's blank if each character is white space, a control character, a Unicode Default_Ignorable_Code_Point or U+2800.
 - If the clock is set back by a minute or less while the server runs, the time for new posts stands still until it has caught up.
 - A topic or a device's name is 1 to 32 lower-case letters, digits or hyphens.
-- A member may post 120 times an hour (then 429), follow 50 topics (400), and have 10,000 posts, 100,000 reactions and 20 devices (409).
+- A member may post 120 times an hour (then 429), follow 50 topics (400), and have 10,000 posts and 100,000 reactions (409).
 - The 120 are posts that were saved, even if they've since been removed. A retry or a refused post isn't counted, and a restart doesn't reset the count.
-- An `Idempotency-Key` lasts seven days on any write that takes one, and a member may have 100,000 at once (then 429). One that a build with one-day keys saved still ends after its day.
+- An `Idempotency-Key` lasts as long on any write that takes one as it does on a post, and a member may have 100,000 at once (then 429).
 - A retry under the key of a request that was saved gets its first reply, even if the member has since been banned. But a dismissed moderator's may get 409, and saves nothing.
 - A token lasts 30 days from its login. A member has up to 20, and another login ends the least recently used. Moving the clock by weeks, either way, can end one early.
 - A post shows its author's sign-in name, even if that's an email address. A member may react to their own post.
-- A device has up to eight remembered versions: the one that the phone last named, and the others that were sent or quoted most recently. A quoted one is kept since its name affects the size after gzip. A version that's unknown gets the whole list.
-- Builds before rule 17 didn't save which version a phone had named, so for their phones it holds from the next sync that names one.
-- Lowering a device's limit forgets the versions that no longer fit, but changing its preview forgets none. Forgetting a device forgets them all.
+- A quoted version is remembered like one that was sent, since its name affects the size after gzip.
+- Lowering a device's limit forgets every version that no longer fits, but changing its preview forgets none. Forgetting a device forgets them all.
 - A patch changes counts and texts first, and removes posts from the top down. One that's cut off may leave a removed post on the phone until the next successful sync.
-- "Smaller" compares the bytes of the two bodies, after gzip if the phone accepts it. A tie goes to the patch.
+- "Smaller" compares the bytes of the two bodies, after gzip if the phone accepts it.
 - A sync ignores `Idempotency-Key`, and always answers with the feed as it is now.
-- A sync that can't save which version it's sending or quoting, as when the disk is full (507), gets an error. After that or a 412, the phone keeps the list that it has, even a removed post.
-- A `preview` of null, or an empty `max` or `from`, gets 400. A `max` may have any number of digits.
-- A dismissed moderator loses the right at once. The admin is a moderator too, and can't be dismissed.
+- A sync that can't save which version it's sending or quoting, as when the disk is full (507), gets an error. That or a 412 leaves even a removed post on the phone.
+- A `preview` of null gets 400. A `max` may have any number of digits.
+- A dismissal takes effect at once. The admin is a moderator too, and can't be dismissed.
 - A new `ADMIN_NAME` that nobody has adds another admin. The earlier one stays, so a leaked password is replaced under its own name.
-- A moderator or the admin can't be banned. Appointing a banned member lifts the ban, and dismissing a member changes no ban.
+- Dismissing a member changes no ban.
 - A ban is on one account, and its owner may join again under a new name.
-- A ban lasts through any restart, and covers every token. It stops only new posts and reactions, and earlier ones stay.
+- A ban lasts through any restart, and covers every token. The member's earlier posts and reactions stay.
 - A banned member's post that's invalid anyway gets its 400. Otherwise the ban's 403 comes before a 404, a 409 or a 429.
