@@ -13,7 +13,7 @@ Build the service and start it. It listens on 127.0.0.1:8080, and keeps its data
 Then run these commands in another shell. Ada joins, writes two posts, and registers and syncs a phone. Then she reacts to the older post, and syncs again.
 
     TOKEN=$(curl -s 127.0.0.1:8080/join --json '{"name":"ada","password":"a long password"}' | sed 's/.*"token":"\([^"]*\)".*/\1/')
-    api() { to=$1; shift; curl -s "127.0.0.1:8080$to" -H "Authorization: Bearer $TOKEN" "$@"; }
+    api() { to=$1; shift; curl -s -w '\n' "127.0.0.1:8080$to" -H "Authorization: Bearer $TOKEN" "$@"; }
 
     api /posts --json '{"topic":"lagos","text":"Light don come"}'
     api /posts --json '{"topic":"sport","text":"Eagles win"}'
