@@ -1,5 +1,8 @@
 #!/usr/bin/env python3
-"""Opens data that earlier builds saved. Each archive is a data folder, less its empty reserve file."""
+"""Opens data that earlier builds saved.
+
+Each archive is a data folder, less its empty reserve file.
+"""
 import tarfile
 import tempfile
 import time
@@ -50,7 +53,7 @@ def check_before_previews():
 
 
 def check_member_over_the_total():
-    """From commit 3e53dee. Ada has three posts of 300 letters, and has synced three phones of 200."""
+    """From commit 3e53dee. Ada has three posts of 300 letters, synced to three phones of 200."""
     versions = {"a": "WWnDjR6JCNQ", "b": "z1GumWHfa9U", "c": "ae_s4WmESH4"}
     with running_on("before_total_limit"):
         ada = log_in("ada")
